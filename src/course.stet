@@ -1,0 +1,19 @@
+// The current gradebook: its categories, assignments, students and marks.
+
+// A score or a weight. The range keeps every converted score within an Int.
+pub type Amount = Decimal(4) where 0 <= it <= 1_000_000
+pub type OutOf = Decimal(4) where 0 < it <= 1_000_000
+
+// `position` is where each student's mark for this assignment is, in `Student.marks`.
+pub data Assignment { name: Text, out_of: OutOf, position: Size }
+
+// `drops` is how many of a student's lowest scores are left out.
+pub data Category { name: Text, weight: Amount, drops: Size, assignments: List<Assignment> }
+  where not assignments.is_empty()
+
+// Work that wasn't handed in is a score of 0.
+pub type Mark = score(Amount) | excused | awaiting
+
+pub data Student { id: Text, name: Text, marks: List<Mark> }
+
+pub fn Student.mark(self, assignment: Assignment) -> Mark { @marks[assignment.position] }

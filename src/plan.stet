@@ -1,0 +1,61 @@
+// Chooses what each assignment is worth on the new platform.
+import ./apportion { Part }
+import ./course { Category }
+
+pub type Total = Int where 1 <= it <= 1_000_000
+
+// `points[i]` is the worth of `category.assignments[i]`.
+pub data Section { category: Category, points: List<Int> }
+  where points.size == category.assignments.size
+
+pub type Plan { pub readonly total: Total, pub readonly sections: List<Section> }
+  // The assignments' points add up to exactly the course total.
+  claim @sections.sum(section => section.points.sum()) == @total
+  // Work that counted before still counts.
+  claim every section in @sections {
+    if section.category.weight > 0 { section.points.all(points => points >= 1) }
+  }
+
+pub data TotalTooSmall { needed: Int }
+
+// The fewest points that each of a category's assignments may be worth.
+fn least_points(category: Category) -> Size {
+  if category.weight > 0 { 1 } else { 0 }
+}
+
+// Shares the total among the categories by weight, and then each category's points among its
+// assignments by what they were out of. Going in that order keeps rounding from piling up in a
+// category that has many assignments.
+pub fn make(categories: [Category], total: Total) -> Plan {
+  require categories.any(category => category.weight > 0)
+  claim if succeeds {
+    result.total == total and result.sections.size == categories.size
+  }
+
+  claim if succeeds {
+    every i in 0..categories.size { result.sections[i].category == categories[i] }
+  }
+
+  parts = categories.map(category => Part {
+    weight: category.weight.units,
+    minimum: least_points(category) * category.assignments.size,
+  })
+
+  needed = parts.sum(part => part.minimum)
+  if total < needed { fail TotalTooSmall { needed } }
+
+  shares = apportion.shares(total, parts)
+  Plan { total, sections: List.filled_by(categories.size, i => section(categories[i], shares[i])) }
+}
+
+fn section(category: Category, share: Size) -> Section {
+  claim result.category == category and result.points.sum() == share
+  claim if category.weight > 0 { result.points.all(points => points >= 1) }
+
+  parts = category.assignments.map(assignment => Part {
+    weight: assignment.out_of.units,
+    minimum: least_points(category),
+  })
+
+  Section { category, points: apportion.shares(share, parts) }
+}
