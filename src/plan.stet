@@ -16,6 +16,8 @@ pub type Plan { pub readonly total: Total, pub readonly sections: List<Section> 
     if section.category.weight > 0 { section.points.all(points => points >= 1) }
   }
 
+pub fn Plan.categories(self) -> List<Category> { @sections.map(section => section.category) }
+
 pub data TotalTooSmall { needed: Int }
 
 // The fewest points that each of a category's assignments may be worth.

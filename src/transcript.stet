@@ -1,0 +1,146 @@
+// Moves one student's marks into points, and keeps their pass or fail.
+import ./course { Student }
+import ./fraction { Fraction }
+import ./lines { Line, Points, Rate }
+import ./plan { Plan, Section, Total }
+import ./weighted
+
+pub type PassMark = Decimal(2) where 0 <= it <= 100
+
+// `grade` is the student's grade in the current gradebook, and `sections` has their lines for each
+// of the plan's sections. `correction` is 0 unless rounding would have changed their pass or fail.
+pub data Transcript {
+  student: Student,
+  grade: Fraction?,
+  sections: List<List<Line>>,
+  correction: Points,
+}
+
+// What the platform would add up if there were no adjustments.
+pub fn Transcript.earned(self) -> Points {
+  @sections.sum(section => section.sum(line => line.earned_points()))
+}
+
+// What the platform adds up.
+pub fn Transcript.total(self) -> Points { points_in(@sections) + @correction }
+
+fn points_in(sections: [List<Line>]) -> Points {
+  sections.sum(section => section.sum(line => line.earned_points() + line.adjusted_points()))
+}
+
+pub fn grade_passes(grade: Fraction, pass_mark: PassMark) -> Bool {
+  claim result == (10_000 * grade.top.value() >= pass_mark.units * grade.bottom.value())
+
+  grade.is_at_least(Fraction(pass_mark.units, 10_000))
+}
+
+// Returns the fewest points that pass.
+pub fn pass_line(total: Total, pass_mark: PassMark) -> Points {
+  claim 100 * (result.units - 1) < total * pass_mark.units <= 100 * result.units
+
+  Points.units((total * pass_mark.units).ceil_div(100))
+}
+
+// If `points` is on the other side of the pass mark from `grade`, returns what takes it back to
+// that grade. Stopping just over the line would show a clear pass or fail as a near thing.
+fn correction_for(grade: Fraction, points: Points, total: Total, pass_mark: PassMark) -> Points {
+  claim (100 * (points + result).units >= total * pass_mark.units) == grade_passes(grade, pass_mark)
+  claim (result == 0)
+    == ((100 * points.units >= total * pass_mark.units) == grade_passes(grade, pass_mark))
+  claim if grade_passes(grade, pass_mark) { result >= 0 }
+
+  passes = grade_passes(grade, pass_mark)
+  if passes == (points >= pass_line(total, pass_mark)) { return 0 }
+
+  restored = if passes { grade.ceil_of(100 * total) } else { grade.floor_of(100 * total) }
+  Points.units(restored) - points
+}
+
+// The current gradebook leaves ungraded work out, which is the same as giving it the category's
+// average. It leaves out a whole ungraded category too, which is the same as giving it the grade.
+fn rate_for(average: Fraction?, grade: Fraction?, pass_mark: PassMark) -> Rate {
+  if average is some(value) { return Rate { basis: :category_average, value } }
+  if grade is some(value) { return Rate { basis: :course_grade, value } }
+  Rate { basis: :pass_mark, value: Fraction(pass_mark.units, 10_000) }
+}
+
+// Every assignment has a line that shows just what was earned. Work with no grade is credited at no
+// less than the first of these that the student has: a category average, a grade, the pass mark.
+pub spec fn is_fair(
+  found: [Line],
+  section: Section,
+  student: Student,
+  average: Fraction?,
+  grade: Fraction?,
+  pass_mark: PassMark,
+) -> Bool {
+  found.size == section.points.size and every i, line in found {
+    line.assignment == section.category.assignments[i]
+      and line.worth == section.points[i]
+      and line.assignment.position < student.marks.size
+      and line.shows_what_was_earned(student.marks[line.assignment.position])
+      and if student.marks[line.assignment.position] is :excused | :awaiting {
+        match (average else grade) {
+          some(share) => line.credits_at_least(share)
+          none => line.adjustment is some(credit)
+            and 100 * credit.points.units >= line.worth * pass_mark.units
+        }
+      }
+  }
+}
+
+fn section_lines(
+  section: Section,
+  student: Student,
+  grade: Fraction?,
+  pass_mark: PassMark,
+) -> List<Line> {
+  claim is_fair(
+    result,
+    section,
+    student,
+    weighted.category_grade(section.category, student).average,
+    grade,
+    pass_mark,
+  )
+
+  standing = weighted.category_grade(section.category, student)
+  rate = rate_for(standing.average, grade, pass_mark)
+  List.filled_by(section.points.size, i => {
+    assignment = section.category.assignments[i]
+    is_dropped = standing.dropped.has(assignment.position)
+    lines.convert(assignment, section.points[i], student.mark(assignment), is_dropped, rate)
+  })
+}
+
+pub fn convert(student: Student, plan: Plan, pass_mark: PassMark) -> Transcript {
+  claim result.student == student and result.sections.size == plan.sections.size
+  claim result.grade == weighted.course_grade(plan.categories(), student)
+
+  // Nobody's pass or fail changes.
+  claim if result.grade is some(grade) {
+    (100 * result.total().units >= plan.total * pass_mark.units) == grade_passes(grade, pass_mark)
+  }
+
+  // The move takes no points away from a student who is passing.
+  claim if result.grade is some(grade) and grade_passes(grade, pass_mark) { result.correction >= 0 }
+  claim every i, section in plan.sections {
+    is_fair(
+      result.sections[i],
+      section,
+      student,
+      weighted.category_grade(section.category, student).average,
+      result.grade,
+      pass_mark,
+    )
+  }
+
+  grade = weighted.course_grade(plan.categories(), student)
+  sections = plan.sections.map(section => section_lines(section, student, grade, pass_mark))
+  correction: Points = match grade {
+    some(current) => correction_for(current, points_in(sections), plan.total, pass_mark)
+    none => 0
+  }
+
+  Transcript { student, grade, sections, correction }
+}
