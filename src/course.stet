@@ -1,8 +1,10 @@
 // The current gradebook: its categories, assignments, students and marks.
 
+pub type Number = Decimal(4)
+
 // A score or a weight. The range keeps every converted score within an Int.
-pub type Amount = Decimal(4) where 0 <= it <= 1_000_000
-pub type OutOf = Decimal(4) where 0 < it <= 1_000_000
+pub type Amount = Number where 0 <= it <= 1_000_000
+pub type OutOf = Number where 0 < it <= 1_000_000
 
 // `position` is where each student's mark for this assignment is, in `Student.marks`.
 pub data Assignment { name: Text, out_of: OutOf, position: Size }
@@ -17,3 +19,8 @@ pub type Mark = score(Amount) | excused | awaiting
 pub data Student { id: Text, name: Text, marks: List<Mark> }
 
 pub fn Student.mark(self, assignment: Assignment) -> Mark { @marks[assignment.position] }
+
+pub data Course { categories: List<Category>, students: List<Student> }
+
+// The new gradebook's columns for adjustments begin with this, so an assignment's name may not.
+pub const adjustment_prefix = "Adjustment:"
