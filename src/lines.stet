@@ -22,6 +22,10 @@ pub data Line { assignment: Assignment, worth: Int, earned: Points?, adjustment:
 pub fn Line.earned_points(self) -> Points { @earned else 0 }
 pub fn Line.adjusted_points(self) -> Points { @adjustment?.points else 0 }
 
+pub fn Line.adjusted_for(self, kind: Kind) -> Points {
+  if @adjustment?.kind == kind { @adjusted_points() } else { 0 }
+}
+
 // A score keeps its percentage to the nearest hundredth of a point, and nothing else is earned.
 pub spec fn Line.shows_what_was_earned(self, mark: Mark) -> Bool {
   match mark {

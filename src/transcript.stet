@@ -1,7 +1,7 @@
 // Moves one student's marks into points, and keeps their pass or fail.
 import ./course { Student }
 import ./fraction { Fraction }
-import ./lines { Line, Points, Rate }
+import ./lines { Kind, Line, Points, Rate }
 import ./plan { Plan, Section, Total }
 import ./weighted
 
@@ -19,6 +19,10 @@ pub data Transcript {
 // What the platform would add up if there were no adjustments.
 pub fn Transcript.earned(self) -> Points {
   @sections.sum(section => section.sum(line => line.earned_points()))
+}
+
+pub fn Transcript.adjusted(self, kind: Kind) -> Points {
+  @sections.sum(section => section.sum(line => line.adjusted_for(kind)))
 }
 
 // What the platform adds up.
