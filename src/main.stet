@@ -47,6 +47,8 @@ fn save(out: Path, converted: Conversion) {
   file_trees.save_tree_with(out, options, tree => {
     tree.add_file("gradebook.csv", add => add(tables.gradebook(converted)))
     tree.add_file("points.csv", add => add(tables.points(converted)))
+    tree.add_file("adjustments.csv", add => add(tables.adjustments(converted)))
+    tree.add_file("standings.csv", add => add(tables.standings(converted)))
   })
 }
 

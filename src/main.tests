@@ -1,4 +1,5 @@
 // These tests run the real main on a simulated machine, which has the example in old/.
+import csv
 import server/scenarios {
   CommandResult, check_all_or_nothing, read_file, run_command, start_command, write_file,
 }
@@ -19,9 +20,10 @@ fn with_example(scene: fn()) {
   scenarios.run(main, autostart: false, files: files, scene)
 }
 
+// Returns a table's rows without the quotes that the writer may choose to add.
 fn lines_of(name: Str) -> List<Text> {
   text = read_file("new/{name}") else panic("{name} wasn't written")
-  text.trim_prefix("\u{feff}").lines().map(line => copy line)
+  csv.rows(text, ',').map(row => row.join(","))
 }
 
 test "the example's gradebook has earned points first, and then each kind of adjustment"
@@ -37,12 +39,52 @@ test "the example's gradebook has earned points first, and then each kind of adj
       "002,Omar Khalil,0.00,5.60,4.20,8.45,10.20,10.20,19.14,0.00,0.00,5.25,0.00",
       "003,ليلى ناصر,,,4.80,,12.92,12.92,23.10,21.08,0.00,0.00,0.00",
       "004,Yusuf Idris,4.90,4.20,4.80,10.40,12.24,13.60,,0.00,26.40,1.05,0.00",
-      "005,Rana Saleh,4.20,4.20,3.60,5.85,12.24,10.20,19.80,0.00,0.00,0.00,0.00",
+      "005,Rana Saleh,4.20,4.20,3.60,9.75,8.16,10.20,19.80,0.00,0.00,0.00,0.09",
       "006,Samir Awad,2.80,2.10,0.00,6.50,7.48,8.50,15.84,0.00,0.00,2.10,0.00",
       "007,Hiba Osman,,,,,,,,40.20,19.80,0.00,0.00",
     ]
     expect lines_of("points.csv")[..2]
       == ["assignment,category,was out of,points", "Quiz 1,Quizzes,10,7"]
+  })
+}
+
+test "the standings show who would change, and why" with scenarios {
+  with_example(() => {
+    expect run_command(usual).exit_code == 0
+    expect lines_of("standings.csv")[2..] == [
+      "002,Omar Khalil,63.00,pass,57.79,fail,63.04,pass,57.79,5.25,63.04,yes,"
+        + "dropped scores would count again (-5.25); rounding (+0.04)",
+      "003,ليلى ناصر,74.80,pass,53.74,fail,74.82,pass,53.74,21.08,74.82,yes,"
+        + "excused work would count as zero (-21.08); rounding (+0.02)",
+      "004,Yusuf Idris,77.66,pass,50.14,fail,77.59,pass,50.14,27.45,77.59,yes,"
+        + "work awaiting a grade would count as zero (-26.40); "
+        + "dropped scores would count again (-1.05); rounding (-0.08)",
+      "005,Rana Saleh,60.00,pass,59.91,fail,60.00,pass,59.91,0.09,60.00,yes,rounding (-0.09)",
+      "006,Samir Awad,45.33,fail,43.22,fail,45.32,fail,43.22,2.10,45.32,no,"
+        + "dropped scores would count again (-2.10); rounding (-0.01)",
+      "007,Hiba Osman,,no grade,0.00,fail,,no grade,0.00,60.00,60.00,yes,"
+        + "nothing is graded yet, so the total is held at the pass mark",
+    ]
+  })
+}
+
+test "each adjustment is listed with its label and its reason" with scenarios {
+  with_example(() => {
+    expect run_command(usual).exit_code == 0
+    found = lines_of("adjustments.csv")
+    expect found.size == 17
+    expect found[5..10] == [
+      "003,ليلى ناصر,excused work,HTML lab,9.88,"
+        + "credited at 76.00% of 13 points: the student's average in this category",
+      "004,Yusuf Idris,dropped score,Quiz 2,1.05,"
+        + "raised to 75.00% of 7 points: the student's average in this category",
+      "004,Yusuf Idris,awaiting a grade,Final app,26.40,"
+        + "held until it's graded at 80.00% of 33 points: the student's average in this category",
+      "005,Rana Saleh,keeps pass or fail,,0.09,"
+        + "rounding would have turned a pass into a fail: this restores the earlier percentage",
+      "006,Samir Awad,dropped score,Quiz 3,2.10,"
+        + "raised to 35.00% of 6 points: the student's average in this category",
+    ]
   })
 }
 

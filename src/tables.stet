@@ -2,7 +2,8 @@
 import csv
 import ./conversion { Conversion }
 import ./course { adjustment_prefix }
-import ./lines { Kind }
+import ./lines { Adjustment, Basis, Kind, Line }
+import ./standing { Standing }
 import ./transcript { Transcript }
 
 const correction_label = "keeps pass or fail"
@@ -51,4 +52,81 @@ pub fn points(conversion: Conversion) -> Text {
   }
 
   as_csv(rows)
+}
+
+pub fn standings(conversion: Conversion) -> Text {
+  var rows: List<List<Text>> = [
+    [
+      "id", "name", "before %", "before", "unadjusted %", "unadjusted", "after %", "after",
+      "earned points", "adjustments", "total points", "would change", "why (in points)",
+    ],
+  ]
+
+  for each in conversion.transcripts {
+    comparison = standing.compare(conversion, each)
+    var row: List<Text> = [each.student.id, each.student.name]
+    for stage in [comparison.before, comparison.unadjusted, comparison.after] {
+      row += standing_cells(stage)
+    }
+
+    row += ["{each.earned()}", "{each.total() - each.earned()}", "{each.total()}"]
+    row.push(if comparison.would_change() { "yes" } else { "no" })
+    row.push(standing.why(conversion, each))
+    rows.push(row)
+  }
+
+  as_csv(rows)
+}
+
+fn standing_cells(stage: Standing) -> List<Text> {
+  [stage.percent.map(percent => "{percent}") else "", stage.outcome.label]
+}
+
+pub fn adjustments(conversion: Conversion) -> Text {
+  var rows: List<List<Text>> = [["id", "name", "adjustment", "assignment", "points", "reason"]]
+  for each in conversion.transcripts {
+    (id, name) = (each.student.id, each.student.name)
+    for section in each.sections {
+      for line in section {
+        adjustment = line.adjustment else continue
+        points = "{adjustment.points}"
+        rows.push([
+          id,
+          name,
+          adjustment.kind.label,
+          line.assignment.name,
+          points,
+          reason(line, adjustment),
+        ])
+      }
+    }
+
+    if each.correction != 0 {
+      rows.push([id, name, correction_label, "", "{each.correction}", correction_reason(each)])
+    }
+  }
+
+  as_csv(rows)
+}
+
+table basis_words(basis: Basis) -> Str {
+  :category_average => "the student's average in this category"
+  :course_grade     => "the student's course grade"
+  :pass_mark        => "the pass mark"
+}
+
+fn reason(line: Line, adjustment: Adjustment) -> Text {
+  action = match adjustment.kind {
+    :excused => "credited at"
+    :awaiting => "held until it's graded at"
+    :dropped => "raised to"
+  }
+
+  percent = standing.percent_of(adjustment.rate.value)
+  "{action} {percent}% of {line.worth.with_noun("point", "points")}: {basis_words(adjustment.rate.basis)}"
+}
+
+fn correction_reason(transcript: Transcript) -> Text {
+  change = if transcript.correction > 0 { "a pass into a fail" } else { "a fail into a pass" }
+  "rounding would have turned {change}: this restores the earlier percentage"
 }

@@ -1,0 +1,71 @@
+// Compares a student's standing before and after the move, and says why it would have changed.
+import ./conversion { Conversion }
+import ./fraction { Fraction }
+import ./lines { Kind, Points }
+import ./transcript { Transcript }
+
+pub type Percent = Decimal(2)
+
+// This rounds down, so that a fail never shows the pass mark.
+pub fn percent_of(share: Fraction) -> Percent { Percent.units(share.floor_of(10_000)) }
+
+pub table Outcome | label: Str {
+  passing         | "pass"
+  failing         | "fail"
+  ungraded        | "no grade"
+}
+
+pub data Standing { percent: Percent?, outcome: Outcome }
+
+// `unadjusted` is what the platform would show from the earned points alone.
+pub data Comparison { before: Standing, unadjusted: Standing, after: Standing }
+
+pub fn Comparison.would_change(self) -> Bool { @unadjusted.outcome != @before.outcome }
+
+const no_grade = Standing { percent: none, outcome: :ungraded }
+
+pub fn compare(conversion: Conversion, student: Transcript) -> Comparison {
+  unadjusted = of_points(conversion, student.earned())
+  grade = student.grade else return Comparison { before: no_grade, unadjusted, after: no_grade }
+  Comparison {
+    before: of_share(conversion, grade),
+    unadjusted,
+    after: of_points(conversion, student.total()),
+  }
+}
+
+fn of_points(conversion: Conversion, points: Points) -> Standing {
+  of_share(conversion, Fraction(points.units, 100 * conversion.plan.total))
+}
+
+fn of_share(conversion: Conversion, share: Fraction) -> Standing {
+  passes = transcript.grade_passes(share, conversion.pass_mark)
+  Standing { percent: percent_of(share), outcome: if passes { :passing } else { :failing } }
+}
+
+table cause(kind: Kind) -> Str {
+  :excused  => "excused work would count as zero"
+  :awaiting => "work awaiting a grade would count as zero"
+  :dropped  => "dropped scores would count again"
+}
+
+// Lists what separates the student's earned points from their current grade. The amounts add up to
+// that difference.
+pub fn why(conversion: Conversion, student: Transcript) -> Text {
+  grade = student.grade else return "nothing is graded yet, so the total is held at the pass mark"
+
+  var causes = List<Text>()
+  for kind in Kind.all {
+    points = student.adjusted(kind)
+    if points != 0 { causes.push("{cause(kind)} ({signed(-points)})") }
+  }
+
+  exact = Points.units(grade.nearest_of(100 * conversion.plan.total))
+  rounding = student.total() - student.correction - exact
+  if rounding != 0 or student.correction != 0 { causes.push("rounding ({signed(rounding)})") }
+  causes.join("; ")
+}
+
+pub fn signed(points: Points) -> Text {
+  if points > 0 { "+{points}" } else { "{points}" }
+}
