@@ -6,6 +6,7 @@ import error
 import file_trees
 import io
 import system
+import ./by_hand
 import ./conversion { Conversion }
 import ./plan { Total, TotalTooSmall }
 import ./reading
@@ -49,6 +50,7 @@ fn save(out: Path, converted: Conversion) {
     tree.add_file("points.csv", add => add(tables.points(converted)))
     tree.add_file("adjustments.csv", add => add(tables.adjustments(converted)))
     tree.add_file("standings.csv", add => add(tables.standings(converted)))
+    tree.add_file("by-hand.txt", add => add(by_hand.policies(converted)))
   })
 }
 

@@ -1,0 +1,126 @@
+// Writes the policies that the old gradebook applied by itself, and that teachers now have to.
+import ./conversion { Conversion }
+import ./prose { listing }
+import ./standing
+
+pub fn policies(conversion: Conversion) -> Text {
+  sections = [
+    passing(conversion),
+    weights(),
+    awaiting(conversion),
+    excused(),
+    drops(conversion),
+    corrections(conversion),
+    ungraded(conversion),
+  ]
+
+  var parts: List<Text> = [introduction]
+  for index, section in sections.filter_map(each => each) { parts.push("{index + 1}. {section}") }
+  prose.paragraphs(parts)
+}
+
+const introduction = """
+  POLICIES TO APPLY BY HAND
+
+  The platform only adds up points, so the adjustments are right for today's
+  scores and won't update themselves. To have them worked out again, keep the
+  old gradebook's three files up to date and run to-points into a new folder.
+
+  Below, a student's "average" in a category is their points earned divided by
+  the points possible, on graded work that isn't dropped. If they have no such
+  work there, use the mean of their other averages, weighted as the categories are.
+  """
+
+fn passing(conversion: Conversion) -> Text? {
+  """
+    Passing
+    A student passes with at least {conversion.pass_line()} of {conversion.plan.total} points, adjustments included.
+    Don't round a total up.
+    """
+}
+
+fn weights() -> Text? {
+  """
+    Weights
+    The weights now live in the point values, which are in points.csv. Enter a new
+    score as score / "was out of" x points. To add or remove an assignment, move
+    points within its category, so that the category's sum stays the same.
+    """
+}
+
+fn awaiting(conversion: Conversion) -> Text? {
+  var rows = List<List<Text>>()
+  for part, section in conversion.plan.sections {
+    for index, assignment in section.category.assignments {
+      for each in conversion.transcripts {
+        line = each.sections[part][index]
+        if line.adjustment?.kind != :awaiting { continue }
+        rows.push([assignment.name, each.student.id, "{line.adjusted_points()}", each.student.name])
+      }
+    }
+  }
+
+  rule = """
+    Work awaiting a grade
+    Until work is graded, it has a placeholder: its points x the student's average.
+    When you enter the grade, subtract the placeholder from "Adjustment: awaiting a
+    grade", or the work will count twice. Do the same if it's never handed in, and
+    enter 0. Then work out the student's other adjustments again.
+    """
+  if rows.is_empty() { return rule }
+  "{rule}\n\n{listing(["assignment", "id", "placeholder", "name"], [:left, :left, :right], rows)}"
+}
+
+fn excused() -> Text? {
+  """
+    Excused work, and students who join late
+    Leave the score empty, and add the assignment's points x the student's average
+    to "Adjustment: excused work". Work it out again whenever that average changes.
+    Today's credits are in adjustments.csv.
+    """
+}
+
+fn drops(conversion: Conversion) -> Text? {
+  dropping = conversion.plan.categories().filter(category => category.drops > 0)
+  if dropping.is_empty() { return none }
+
+  rows: List<List<Text>> = dropping.map(category => ["{category.drops}", category.name])
+  """
+    Dropped scores
+    After each new grade in these categories, find the student's lowest percentages,
+    and always keep at least one score. In a tie, drop the larger assignment. Leave
+    the scores as they are. For each one that's dropped, "Adjustment: dropped score"
+    gets its points x the student's average, less the points that it earned.
+
+    {listing(["drop", "category"], [:right], rows)}
+    """
+}
+
+fn corrections(conversion: Conversion) -> Text? {
+  corrected = conversion.transcripts.filter(each => each.correction != 0)
+  if corrected.is_empty() { return none }
+
+  rows: List<List<Text>> =
+    corrected.map(each => [each.student.id, standing.signed(each.correction), each.student.name])
+  """
+    Students at the pass mark
+    Rounding alone would have changed these students' pass or fail, so "Adjustment:
+    keeps pass or fail" undoes it. Check it again whenever their scores change.
+
+    {listing(["id", "points", "name"], [:left, :right], rows)}
+    """
+}
+
+fn ungraded(conversion: Conversion) -> Text? {
+  held = conversion.transcripts.filter(each => each.grade is none)
+  if held.is_empty() { return none }
+
+  rows: List<List<Text>> = held.map(each => [each.student.id, each.student.name])
+  """
+    Students with no grade yet
+    None of these students' work that counts is graded, so their totals are held at
+    the pass mark. That is neither a pass nor a fail, so don't record it as one.
+
+    {listing(["id", "name"], [], rows)}
+    """
+}

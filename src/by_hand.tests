@@ -1,0 +1,40 @@
+import ./course { Course, Mark }
+import ./samples { categories_of, student_with }
+
+// The three quizzes become 4, 3 and 3 points.
+fn policies_for(drops: Size, marks: [Mark]) -> Text {
+  categories = categories_of([(100, drops, [10, 10, 10])])
+  policies(conversion.convert(Course { categories, students: [student_with(marks)] }, 10, 60))
+}
+
+fn titles(text: Str) -> List<Text> {
+  text.lines().filter(line => line.get(1) == '.').map(line => copy line)
+}
+
+test "a plain course has just the policies that any course can need" {
+  text = policies_for(0, [:score(9), :score(9), :score(9)])
+  expect text.contains("at least 6.00 of 10 points")
+  expect titles(text) == [
+    "1. Passing",
+    "2. Weights",
+    "3. Work awaiting a grade",
+    "4. Excused work, and students who join late",
+  ]
+}
+
+test "drops and placeholders are listed" {
+  text = policies_for(1, [:score(2), :score(9), :awaiting])
+  expect titles(text)[4..] == ["5. Dropped scores"]
+  expect text.contains("       1  C1\n")
+    and text.contains("    A3          1          2.70  Amal\n")
+}
+
+test "students who need a teacher's attention are named" {
+  corrected = policies_for(0, [:score(0), :score(9), :score(9)])
+  expect titles(corrected)[4..] == ["5. Students at the pass mark"]
+  expect corrected.ends_with("    1    +0.60  Amal\n")
+
+  held = policies_for(0, [:excused, :excused, :excused])
+  expect titles(held)[4..] == ["5. Students with no grade yet"]
+  expect held.ends_with("    1   Amal\n")
+}

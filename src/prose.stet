@@ -1,0 +1,11 @@
+// Lays out the plain text that people read.
+import unicode { Align }
+
+// Indents a table under its headings. Names from the gradebook are only shown through this, since
+// it makes their control characters safe for a terminal.
+pub fn listing(headings: [Text], alignments: [Align], rows: [List<Text>]) -> Text {
+  table_text = unicode.format_table([copy headings] + rows, alignments)
+  table_text.lines().map(line => "    {line}").join("\n")
+}
+
+pub fn paragraphs(parts: [Text]) -> Text { parts.join("\n\n") + "\n" }
