@@ -2,6 +2,8 @@
 
 pub type Number = Decimal(4)
 
+pub fn plain(number: Number) -> Text { number.text().without_trailing_zeros() }
+
 // A score or a weight. The range keeps every converted score within an Int.
 pub type Amount = Number where 0 <= it <= 1_000_000
 pub type OutOf = Number where 0 < it <= 1_000_000

@@ -11,6 +11,7 @@ import ./conversion { Conversion }
 import ./plan { Total, TotalTooSmall }
 import ./reading
 import ./sheet { Problem, Sheet }
+import ./summary
 import ./tables
 import ./transcript { PassMark }
 
@@ -79,5 +80,7 @@ fn main() -> u8 {
     }
   }
 
+  Console.print(summary.of(converted))
+  Console.print("Saved in {options.out.text()}. Teachers should read by-hand.txt there.")
   0
 }

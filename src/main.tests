@@ -88,6 +88,46 @@ test "each adjustment is listed with its label and its reason" with scenarios {
   })
 }
 
+test "the summary names those whose standing would change" with scenarios {
+  with_example(() => {
+    printed = run_command(usual).stdout.lines().map(line => copy line)
+    expect printed[..8] == [
+      "Moved 7 students to a course of 100 points, of which 60.00 pass.",
+      "",
+      "    weight     now  points  category",
+      "    20.00%  20.00%      20  Quizzes",
+      "    30.00%  30.00%      30  Labs",
+      "    50.00%  50.00%      50  Projects",
+      "",
+      "Without adjustments, the standing of 5 students would change. With them, nobody's does.",
+    ]
+    expect printed[10..15].map(line => copy line.trim().first_bytes(3))
+      == ["002", "003", "004", "005", "007"]
+    expect printed[13]
+      == "    005  pass 60.00%  fail 59.91%  pass 60.00%  Rana Saleh: rounding (-0.09)"
+    expect printed[15..] == ["", "Saved in new. Teachers should read by-hand.txt there."]
+    expect read_file("new/by-hand.txt") is not none
+  })
+}
+
+test "likely typing mistakes are pointed out" with scenarios {
+  with_example(() => {
+    write_file("old/categories.csv", categories.replace("20%", "2%"))
+    write_file("old/scores.csv", scores.replace("Haddad,9,", "Haddad,90,"))
+    printed = run_command(usual).stdout
+    expect printed.contains("Check: the weights add up to 82, not 100")
+    expect printed.contains("    001  90 of 10  Quiz 1\n")
+  })
+}
+
+test "a course with no students yet still gets its point values" with scenarios {
+  with_example(() => {
+    write_file("old/scores.csv", scores.cut('\n').0)
+    expect run_command(usual).stdout.contains("Nobody's pass or fail would change")
+    expect lines_of("points.csv").size == 8
+  })
+}
+
 test "a name can't run as a formula in a spreadsheet" with scenarios {
   with_example(() => {
     write_file("old/scores.csv", scores.replace("Amal Haddad", "=1+1"))

@@ -46,7 +46,7 @@ pub fn points(conversion: Conversion) -> Text {
   var rows: List<List<Text>> = [["assignment", "category", "was out of", "points"]]
   for section in conversion.plan.sections {
     for index, assignment in section.category.assignments {
-      out_of = assignment.out_of.text().without_trailing_zeros()
+      out_of = course.plain(assignment.out_of)
       rows.push([assignment.name, section.category.name, out_of, "{section.points[index]}"])
     }
   }

@@ -1,0 +1,83 @@
+// Writes what the command prints: how well the points fit, and whose standing would change.
+import ./conversion { Conversion }
+import ./course { Number }
+import ./fraction { Fraction }
+import ./plan { Plan }
+import ./prose { listing }
+import ./standing { Standing, percent_of }
+
+pub fn of(conversion: Conversion) -> Text {
+  students = conversion.transcripts.size.with_noun("student", "students")
+  opening = "Moved {students} to a course of {conversion.plan.total} points, "
+    + "of which {conversion.pass_line()} pass."
+  warnings = [odd_weights(conversion.plan), extra_credit(conversion)].filter_map(each => each)
+  prose.paragraphs([opening, weights(conversion.plan), changes(conversion)] + warnings)
+}
+
+fn whole_weight(plan: Plan) -> Number { plan.sections.sum(section => section.category.weight) }
+
+fn weights(plan: Plan) -> Text {
+  whole = whole_weight(plan)
+  rows: List<List<Text>> = plan.sections.map(section => [
+    "{percent_of(Fraction(section.category.weight.units, whole.units))}%",
+    "{percent_of(Fraction(section.points.sum(), plan.total))}%",
+    "{section.points.sum()}",
+    section.category.name,
+  ])
+
+  listing(["weight", "now", "points", "category"], [:right, :right, :right], rows)
+}
+
+fn changes(conversion: Conversion) -> Text {
+  var rows = List<List<Text>>()
+  for each in conversion.transcripts {
+    comparison = standing.compare(conversion, each)
+    if not comparison.would_change() { continue }
+
+    stages = [comparison.before, comparison.unadjusted, comparison.after]
+    why = standing.why(conversion, each)
+    rows.push([each.student.id] + stages.map(in_words) + ["{each.student.name}: {why}"])
+  }
+
+  if rows.is_empty() {
+    return "Nobody's pass or fail would change, even without adjustments."
+  }
+
+  """
+    Without adjustments, the standing of {rows.size.with_noun("student", "students")} would change. With them, nobody's does.
+
+    {listing(["id", "before", "unadjusted", "after", "why (in points)"], [], rows)}
+    """
+}
+
+fn in_words(stage: Standing) -> Text {
+  percent = stage.percent else return stage.outcome.label
+  "{stage.outcome.label} {percent}%"
+}
+
+// This and the next are allowed, but are as likely to be typing mistakes.
+fn odd_weights(plan: Plan) -> Text? {
+  whole = whole_weight(plan)
+  if whole == 100 { return none }
+  "Check: the weights add up to {course.plain(whole)}, not 100, so they were taken as proportions."
+}
+
+fn extra_credit(conversion: Conversion) -> Text? {
+  assignments = conversion.plan.categories().flat_map(category => category.assignments)
+  var rows = List<List<Text>>()
+  for each in conversion.transcripts {
+    for assignment in assignments {
+      :score(score) = each.student.mark(assignment) else continue
+      if score <= assignment.out_of { continue }
+      shown = "{course.plain(score)} of {course.plain(assignment.out_of)}"
+      rows.push([each.student.id, shown, assignment.name])
+    }
+  }
+
+  if rows.is_empty() { return none }
+  """
+    Check: these scores are above full marks, and were kept as extra credit.
+
+    {listing(["id", "score", "assignment"], [], rows)}
+    """
+}
