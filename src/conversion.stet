@@ -1,5 +1,6 @@
 // A whole course after the move, which is what every report is made from.
 import ./course { Course }
+import ./fraction { Fraction }
 import ./lines { Points }
 import ./plan { Plan, Total }
 import ./transcript { PassMark, Transcript }
@@ -8,6 +9,16 @@ pub type Conversion {
   pub readonly plan: Plan,
   pub readonly pass_mark: PassMark,
   pub readonly transcripts: List<Transcript>,
+}
+
+// The current gradebook shows a result that its scores don't give, so it must grade another way.
+pub data ResultDiffers { id: Text, is_listed_as_passing: Bool, grade: Fraction? }
+
+fn check_listed_result(found: Transcript, pass_mark: PassMark) {
+  is_listed_as_passing = found.student.is_listed_as_passing else return
+  if found.grade.map(grade => transcript.grade_passes(grade, pass_mark)) != is_listed_as_passing {
+    fail ResultDiffers { id: found.student.id, is_listed_as_passing, grade: found.grade }
+  }
 }
 
 pub fn convert(course: Course, total: Total, pass_mark: PassMark) -> Conversion {
@@ -21,6 +32,7 @@ pub fn convert(course: Course, total: Total, pass_mark: PassMark) -> Conversion 
 
   chosen = plan.make(course.categories, total)
   transcripts = course.students.map(student => transcript.convert(student, chosen, pass_mark))
+  for each in transcripts { check_listed_result(each, pass_mark) }
   Conversion { plan: chosen, pass_mark, transcripts }
 }
 

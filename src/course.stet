@@ -18,7 +18,8 @@ pub data Category { name: Text, weight: Amount, drops: Size, assignments: List<A
 // Work that wasn't handed in is a score of 0.
 pub type Mark = score(Amount) | excused | awaiting
 
-pub data Student { id: Text, name: Text, marks: List<Mark> }
+// `is_listed_as_passing` is the result that the current gradebook shows, if it was given.
+pub data Student { id: Text, name: Text, marks: List<Mark>, is_listed_as_passing: Bool? = none }
 
 pub fn Student.mark(self, assignment: Assignment) -> Mark { @marks[assignment.position] }
 

@@ -7,10 +7,11 @@ import file_trees
 import io
 import system
 import ./by_hand
-import ./conversion { Conversion }
+import ./conversion { Conversion, ResultDiffers }
 import ./plan { Total, TotalTooSmall }
 import ./reading
 import ./sheet { Problem, Sheet }
+import ./standing
 import ./summary
 import ./tables
 import ./transcript { PassMark }
@@ -55,6 +56,13 @@ fn save(out: Path, converted: Conversion) {
   })
 }
 
+fn describe_difference(differs: ResultDiffers) -> Text {
+  listed = if differs.is_listed_as_passing { "pass" } else { "fail" }
+  found = differs.grade.map(grade => "{standing.percent_of(grade)}%") else "no grade"
+  "student {differs.id} is listed as a {listed}, but the scores give {found}; "
+    + "check --pass, the weights and the drops"
+}
+
 fn report_error(exit_code: u8, message: Str) -> u8 {
   io.report(exit_code, "to-points: {system.unquoted_line(message)}")
 }
@@ -68,6 +76,7 @@ fn main() -> u8 {
         1,
         "--total must be at least {small.needed}, to give a point to each assignment that counts",
       )
+      ResultDiffers(differs) => report_error(1, describe_difference(differs))
       io.Error(unread) => report_error(2, unread.unquoted())
     }
   }

@@ -161,6 +161,25 @@ test "a mistake is reported, and nothing is written" with scenarios {
   })
 }
 
+test "a listed result that the scores don't give stops the move" with scenarios {
+  with_example(() => {
+    header = "{scores.cut('\n').0},result\n"
+    write_file("old/scores.csv", header + "9,Nour,6,6,6,12,15,30,59,pass\n")
+    expect run_command(usual) == CommandResult {
+      exit_code: 1,
+      stderr: "to-points: student 9 is listed as a pass, but the scores give 59.66%; "
+        + "check --pass, the weights and the drops\n",
+    }
+
+    // This suits a gradebook that rounds to a whole percent.
+    expect run_command("old --total 100 --pass 59.5 --out new").exit_code == 0
+
+    write_file("old/scores.csv", header + "9,Nour,,,,,,,,fail\n")
+    expect run_command("old --total 100 --pass 60 --out other").stderr
+      .contains("listed as a fail, but the scores give no grade")
+  })
+}
+
 test "a folder with files in it is never replaced" with scenarios {
   with_example(() => {
     expect run_command("old --total 100 --pass 60 --out old") == CommandResult {

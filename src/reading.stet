@@ -7,7 +7,7 @@ import ./sheet { Row, Sheet }
 const places = "with at most 4 decimal places"
 
 // The columns of the scores that aren't assignments.
-const student_columns: List<Text> = ["id", "name"]
+const student_columns: List<Text> = ["id", "name", "result"]
 
 pub fn read(categories: Sheet, assignments: Sheet, scores: Sheet) -> Course {
   claim if succeeds { result.categories.any(category => category.weight > 0) }
@@ -84,6 +84,7 @@ fn read_students(scores: Sheet, assignments: Sheet) -> List<Student> {
     id: row.cells[id_column],
     name: row.cells[name_column],
     marks: mark_columns.map(column => read_mark(scores, row, column)),
+    is_listed_as_passing: read_result(scores, row),
   })
 }
 
@@ -99,6 +100,16 @@ fn check_other_columns(scores: Sheet, mark_columns: [Size]) {
     if scores.rows.any(row => not row.cells[column].is_empty()) {
       fail scores.problem("column {column + 1} has no heading")
     }
+  }
+}
+
+fn read_result(scores: Sheet, row: Row) -> Bool? {
+  cell = row.cells[try scores.find_column("result")]
+  match cell.lower_ascii() {
+    "" => none
+    "pass" => true
+    "fail" => false
+    else => fail scores.problem_in(row, "the result \"{cell}\" must be pass, fail or blank")
   }
 }
 

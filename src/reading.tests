@@ -75,3 +75,11 @@ test "a mark that could mean two things is refused" {
   expect problem_with(scores: good_scores + "9,Rana,1,{cell},1,\n")
     .starts_with("s, row 4: \"{cell}\" under \"app\" must be excused, pending, missing, blank or")
 }
+
+test "a result is pass, fail or blank" {
+  scores = "id,name,Q1,Q2,App,Result\n1,A,,,,Pass\n2,B,,,,fail\n3,C,,,,\n"
+  expect course_from(scores: scores).students.map(student => student.is_listed_as_passing)
+    == [true, false, none]
+  expect problem_with(scores: scores + "4,D,,,,B+\n")
+    == `s, row 5: the result "B+" must be pass, fail or blank`
+}
