@@ -30,6 +30,13 @@ pub fn convert(course: Course, total: Total, pass_mark: PassMark) -> Conversion 
     result.transcripts.map(each => each.student) == course.students
   }
 
+  // What's proved of one student's transcript holds for each of these.
+  claim if succeeds {
+    result.plan.categories() == course.categories and every each in result.transcripts {
+      each == transcript.convert(each.student, result.plan, pass_mark)
+    }
+  }
+
   chosen = plan.make(course.categories, total)
   transcripts = course.students.map(student => transcript.convert(student, chosen, pass_mark))
   for each in transcripts { check_listed_result(each, pass_mark) }

@@ -30,6 +30,11 @@ fn least_points(category: Category) -> Size {
 // category that has many assignments.
 pub fn make(categories: [Category], total: Total) -> Plan {
   require categories.any(category => category.weight > 0)
+  claim fails
+    == (total < categories.sum(category => {
+      if category.weight > 0 { category.assignments.size } else { 0 }
+    }))
+
   claim if succeeds {
     result.total == total and result.sections.size == categories.size
   }
