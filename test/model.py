@@ -1,0 +1,152 @@
+#!/usr/bin/env python3
+"""Runs $PROGRAM on random courses and on a large one, and checks the files that it writes.
+
+The old gradebook is modeled here in exact fractions, and the platform by adding up each row.
+"""
+import csv
+import os
+import random
+import subprocess
+from collections import Counter, defaultdict, namedtuple
+from fractions import Fraction
+from pathlib import Path
+
+Category = namedtuple("Category", "name weight drops")
+Assignment = namedtuple("Assignment", "name category out_of")
+UNGRADED = {"EX": "excused work", "": "awaiting a grade", "pending": "awaiting a grade"}
+seen = Counter()
+
+
+def draw_course(rng, category_count, most_assignments, student_count):
+    categories = [
+        Category(f"C{i}", rng.choice([10, 15, 25, 33, 1] + [0] * (i > 0)), rng.choice([0, 0, 1, 3]))
+        for i in range(category_count)
+    ]
+    assignments = [
+        Assignment(f"{category.name}-{i}", category, rng.choice([5, 10, 10, 15, 35, 100]))
+        for category in categories
+        for i in range(rng.randint(1, most_assignments))
+    ]
+    rng.shuffle(assignments)
+
+    def draw_marks():
+        # Most students are close to 60%, where rounding decides the result.
+        fifths = rng.choice([[3], [2, 3, 4], [2, 3, 3, 4], [0, 1, 2, 3, 4, 5, 6]])
+        ungraded = rng.choice([0, 0.2, 0.9])
+        return {
+            a: rng.choice(list(UNGRADED)) if rng.random() < ungraded
+            else a.out_of // 5 * rng.choice(fifths)
+            for a in assignments
+        }
+
+    return categories, assignments, [draw_marks() for _ in range(student_count)]
+
+
+def old_standing(categories, marks):
+    """Returns the average of each category that has one, and the grade or None."""
+    averages = {}
+    for category in categories:
+        graded = [a for a in marks if a.category is category and marks[a] not in UNGRADED]
+        for _ in range(category.drops):
+            if len(graded) > 1:
+                graded.remove(min(graded, key=lambda a: (Fraction(marks[a], a.out_of), -a.out_of)))
+        if graded:
+            averages[category] = Fraction(sum(marks[a] for a in graded), sum(a.out_of for a in graded))
+    weight = sum(category.weight for category in averages)
+    return averages, sum(c.weight * averages[c] for c in averages) / weight if weight else None
+
+
+def write(path, rows):
+    with open(path, "w", newline="", encoding="utf-8") as file:
+        csv.writer(file).writerows(rows)
+
+
+def read(path):
+    with open(path, newline="", encoding="utf-8-sig") as file:
+        return list(csv.DictReader(file))
+
+
+def check_student(categories, marks, worth, row, standing, listed, total):
+    averages, grade = old_standing(categories, marks)
+    pass_mark = Fraction(60, 100)
+    added_up = sum(Fraction(cell) for cell in list(row.values())[2:] if cell)
+    earned = sum(Fraction(row[a.name] or 0) for a in marks)
+    by_assignment = {item["assignment"]: item for item in listed}
+
+    for a, mark in marks.items():
+        if mark in UNGRADED:
+            credit = by_assignment[a.name]
+            rate = averages.get(a.category, pass_mark if grade is None else grade)
+            assert row[a.name] == "" and credit["adjustment"] == UNGRADED[mark]
+            assert 0 <= Fraction(credit["points"]) - rate * worth[a] < Fraction(1, 100)
+        else:
+            assert abs(Fraction(row[a.name]) - Fraction(mark * worth[a], a.out_of)) <= Fraction(1, 200)
+
+    for heading in row:
+        if heading.startswith("Adjustment: "):
+            items = [item for item in listed if heading == "Adjustment: " + item["adjustment"]]
+            assert Fraction(row[heading]) == sum(Fraction(item["points"]) for item in items)
+
+    def result(share):
+        return "pass" if share >= pass_mark else "fail"
+
+    before = "no grade" if grade is None else result(grade)
+    assert standing["before"] == standing["after"] == before
+    assert standing["unadjusted"] == result(earned / total)
+    assert (standing["would change"] == "yes") == (result(earned / total) != before)
+    assert standing["would change"] == "no" or standing["why (in points)"]
+    assert Fraction(standing["earned points"]) == earned
+    assert Fraction(standing["total points"]) == added_up
+    if grade is None:
+        assert added_up == pass_mark * total
+        seen["no grade"] += 1
+    else:
+        assert result(added_up / total) == before
+        assert 0 <= 100 * grade - Fraction(standing["before %"]) < Fraction(1, 100)
+
+    correction = Fraction(row["Adjustment: keeps pass or fail"])
+    if correction:
+        assert result((added_up - correction) / total) != before
+        assert abs(added_up - grade * total) < Fraction(1, 100)
+        seen["raised" if correction > 0 else "lowered"] += 1
+
+
+def check_course(folder, categories, assignments, students, total):
+    folder.mkdir()
+    write(folder / "categories.csv", [["category", "weight", "drop"], *categories])
+    write(folder / "assignments.csv", [["assignment", "category", "out of"]]
+          + [[a.name, a.category.name, a.out_of] for a in assignments])
+    write(folder / "scores.csv", [["id", "name", *(a.name for a in assignments)]]
+          + [[i, f"طالب, {i}", *marks.values()] for i, marks in enumerate(students)])
+
+    out = folder / "new"
+    command = [os.environ["PROGRAM"], folder, "--total", str(total), "--pass", "60", "--out", out]
+    subprocess.run(command, check=True, stdout=subprocess.DEVNULL)
+
+    possible, *rows = read(out / "gradebook.csv")
+    worth = {a: int(possible[a.name]) for a in assignments}
+    assert sum(map(int, list(possible.values())[2:])) == total
+    assert all((worth[a] > 0) == (a.category.weight > 0) for a in assignments)
+    assert {row["assignment"]: int(row["points"]) for row in read(out / "points.csv")} \
+        == {a.name: worth[a] for a in assignments}
+
+    listed = defaultdict(list)
+    for item in read(out / "adjustments.csv"):
+        listed[item["id"]].append(item)
+
+    standings = read(out / "standings.csv")
+    assert len(rows) == len(standings) == len(students)
+    for i, (marks, row, standing) in enumerate(zip(students, rows, standings)):
+        assert (row["id"], row["name"], standing["id"]) == (str(i), f"طالب, {i}", str(i))
+        check_student(categories, marks, worth, row, standing, listed[str(i)], total)
+
+
+for seed in range(100):
+    rng = random.Random(seed)
+    categories, assignments, students = draw_course(rng, rng.randint(1, 5), 6, 30)
+    total = rng.choice([len(assignments), 37, 100, 1000])
+    print("seed", seed)
+    check_course(Path(f"course-{seed}"), categories, assignments, students, total)
+
+check_course(Path("large"), *draw_course(random.Random(0), 20, 20, 1000), 1_000_000)
+assert min(seen["raised"], seen["lowered"], seen["no grade"]) >= 20, seen
