@@ -22,3 +22,23 @@
 4. An earned score is only what the student earned. Every adjustment is separate, and labeled.
 5. Work that counted before still counts: it's worth at least one point.
 6. No existing file is overwritten, and a run writes all of its files or none.
+
+## Other rules
+- A category always keeps one of a student's scores, however many it drops. Of two equal percentages,
+  the larger assignment is dropped. Excused and awaiting work doesn't use up a drop.
+- Points are shared among the categories first, and then within each. Spare points go to the largest
+  remainders, and then to whatever is listed first, so equal quizzes can differ by a point.
+- Weights that don't add up to 100 are taken as proportions, with a warning.
+- A category with no weight is worth 0 points. One with no assignments is refused.
+- A score above full marks is kept as extra credit, with a warning.
+- Scores, weights and the total go up to 1,000,000, and scores and weights have up to 4 decimal
+  places. That keeps the points within 64 bits.
+- Credits are rounded up to a hundredth of a point. Percentages are shown rounded down, so that a
+  fail never shows the pass mark.
+- Headings, names of assignments and categories, and ids are compared without regard to case.
+- A column of scores.csv that isn't a listed assignment is refused. Other columns in the other two
+  files are ignored. An assignment can't be named id, name or result, or begin with "Adjustment:".
+- The new gradebook groups the assignments by category.
+- The tables begin with a byte-order mark, for Excel. A name or an id that a spreadsheet would run as
+  a formula gets a ' in front.
+- Only the user who ran the command can read the results, since they're personal.
