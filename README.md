@@ -63,8 +63,9 @@ Proved, of every conversion that finishes:
 - No student is left out.
 
 Only tested: reading the files, working out the current grades and averages (including which scores
-are dropped), the amounts for dropped scores, how closely the points follow the weights, and all that's
-written or printed. test/model.py checks the written tables against a separate, exact model. Saving
-all of the files or none is tested under simulated crashes and disk failures.
+are dropped), the amounts for dropped scores, adding a student's points into their total, how closely
+the points follow the weights, and all that's written or printed. test/model.py checks the written
+tables against a separate, exact model. Saving all of the files or none is tested under simulated
+crashes and disk failures.
 
 10,000 students with 200 assignments each take about 2 seconds and 1 GB of memory.
