@@ -12,7 +12,8 @@
    no. That takes a negative adjustment, which the platform is assumed to accept.
 4. **What about a student with nothing graded?** They have no pass or fail to keep, but the platform
    has to show some number, and zero would count their work against them. They're held at the pass
-   mark and reported as "no grade", and teachers are told that it isn't a pass.
+   mark and reported as "no grade", and teachers are told that it isn't a pass. Each credit is rounded
+   up, so a pass mark such as 59.5 can leave them above it, by under 0.01 points an assignment.
 5. **Which file formats do the two systems use?** SPEC.md names none, so both sides are plain CSV.
 
 ## Rules that must always hold

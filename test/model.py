@@ -4,10 +4,12 @@
 The old gradebook is modeled here in exact fractions, and the platform by adding up each row.
 """
 import csv
+import math
 import os
 import random
 import subprocess
 from collections import Counter, defaultdict, namedtuple
+from decimal import Decimal
 from fractions import Fraction
 from pathlib import Path
 
@@ -17,29 +19,45 @@ UNGRADED = {"EX": "excused work", "": "awaiting a grade", "pending": "awaiting a
 seen = Counter()
 
 
-def draw_course(rng, category_count, most_assignments, student_count):
+def numbers(text):
+    return [Fraction(word) for word in text.split()]
+
+
+PASS_MARKS = numbers("60 60 60 59.5 66.67 49.99 85 0.01 0 100")
+WEIGHTS = numbers("10 15 25 33 1 12.5 33.3333 0.0001")
+OUT_OFS = numbers("5 10 10 15 35 100 7.5 0.3 12.3456")
+SMALLEST = Fraction(1, 10_000)
+
+
+def draw_course(rng, category_count, most_assignments, student_count, pass_mark):
     categories = [
-        Category(f"C{i}", rng.choice([10, 15, 25, 33, 1] + [0] * (i > 0)), rng.choice([0, 0, 1, 3]))
+        Category(f"C{i}", rng.choice(WEIGHTS + [0] * (i > 0)), rng.choice([0, 0, 1, 3]))
         for i in range(category_count)
     ]
     assignments = [
-        Assignment(f"{category.name}-{i}", category, rng.choice([5, 10, 10, 15, 35, 100]))
+        Assignment(f"{category.name}-{i}", category, rng.choice(OUT_OFS))
         for category in categories
         for i in range(rng.randint(1, most_assignments))
     ]
     rng.shuffle(assignments)
+    students = [draw_marks(rng, assignments, pass_mark) for _ in range(student_count)]
+    return categories, assignments, students
 
-    def draw_marks():
-        # Most students are close to 60%, where rounding decides the result.
-        fifths = rng.choice([[3], [2, 3, 4], [2, 3, 3, 4], [0, 1, 2, 3, 4, 5, 6]])
-        ungraded = rng.choice([0, 0.2, 0.9])
-        return {
-            a: rng.choice(list(UNGRADED)) if rng.random() < ungraded
-            else a.out_of // 5 * rng.choice(fifths)
-            for a in assignments
-        }
 
-    return categories, assignments, [draw_marks() for _ in range(student_count)]
+def draw_marks(rng, assignments, pass_mark):
+    # Most students are on the pass mark or close to it, where rounding decides the result.
+    fifths = rng.choice([[0], [-1, 0, 1], [-1, 0, 0, 1], [-3, -2, -1, 0, 1, 2, 3]])
+    nudges = rng.choice([[0], [0], [-SMALLEST, 0, SMALLEST]])
+    ungraded = rng.choice([0, 0.2, 0.9])
+
+    def draw_score(out_of):
+        exact = out_of * (pass_mark + Fraction(rng.choice(fifths), 5))
+        return max(0, round(exact, 4) + rng.choice(nudges))
+
+    return {
+        a: rng.choice(list(UNGRADED)) if rng.random() < ungraded else draw_score(a.out_of)
+        for a in assignments
+    }
 
 
 def old_standing(categories, marks):
@@ -56,9 +74,17 @@ def old_standing(categories, marks):
     return averages, sum(c.weight * averages[c] for c in averages) / weight if weight else None
 
 
+def rounded_up(points):
+    return Fraction(math.ceil(100 * points), 100)
+
+
+def as_text(cell):
+    return str(Decimal(cell.numerator) / cell.denominator if isinstance(cell, Fraction) else cell)
+
+
 def write(path, rows):
     with open(path, "w", newline="", encoding="utf-8") as file:
-        csv.writer(file).writerows(rows)
+        csv.writer(file).writerows(map(as_text, row) for row in rows)
 
 
 def read(path):
@@ -66,9 +92,8 @@ def read(path):
         return list(csv.DictReader(file))
 
 
-def check_student(categories, marks, worth, row, standing, listed, total):
+def check_student(categories, marks, worth, row, standing, listed, total, pass_mark):
     averages, grade = old_standing(categories, marks)
-    pass_mark = Fraction(60, 100)
     added_up = sum(Fraction(cell) for cell in list(row.values())[2:] if cell)
     earned = sum(Fraction(row[a.name] or 0) for a in marks)
     by_assignment = {item["assignment"]: item for item in listed}
@@ -98,7 +123,7 @@ def check_student(categories, marks, worth, row, standing, listed, total):
     assert Fraction(standing["earned points"]) == earned
     assert Fraction(standing["total points"]) == added_up
     if grade is None:
-        assert added_up == pass_mark * total
+        assert added_up == sum(rounded_up(pass_mark * points) for points in worth.values())
         seen["no grade"] += 1
     else:
         assert result(added_up / total) == before
@@ -111,7 +136,7 @@ def check_student(categories, marks, worth, row, standing, listed, total):
         seen["raised" if correction > 0 else "lowered"] += 1
 
 
-def check_course(folder, categories, assignments, students, total):
+def check_course(folder, categories, assignments, students, total, pass_mark):
     folder.mkdir()
     write(folder / "categories.csv", [["category", "weight", "drop"], *categories])
     write(folder / "assignments.csv", [["assignment", "category", "out of"]]
@@ -120,7 +145,8 @@ def check_course(folder, categories, assignments, students, total):
           + [[i, f"طالب, {i}", *marks.values()] for i, marks in enumerate(students)])
 
     out = folder / "new"
-    command = [os.environ["PROGRAM"], folder, "--total", str(total), "--pass", "60", "--out", out]
+    options = ["--total", str(total), "--pass", as_text(100 * pass_mark), "--out", out]
+    command = [os.environ["PROGRAM"], folder, *options]
     subprocess.run(command, check=True, stdout=subprocess.DEVNULL)
 
     possible, *rows = read(out / "gradebook.csv")
@@ -138,15 +164,17 @@ def check_course(folder, categories, assignments, students, total):
     assert len(rows) == len(standings) == len(students)
     for i, (marks, row, standing) in enumerate(zip(students, rows, standings)):
         assert (row["id"], row["name"], standing["id"]) == (str(i), f"طالب, {i}", str(i))
-        check_student(categories, marks, worth, row, standing, listed[str(i)], total)
+        check_student(categories, marks, worth, row, standing, listed[str(i)], total, pass_mark)
 
 
-for seed in range(100):
+for seed in range(200):
     rng = random.Random(seed)
-    categories, assignments, students = draw_course(rng, rng.randint(1, 5), 6, 30)
+    pass_mark = rng.choice(PASS_MARKS) / 100
+    categories, assignments, students = draw_course(rng, rng.randint(1, 5), 6, 30, pass_mark)
     total = rng.choice([len(assignments), 37, 100, 1000])
     print("seed", seed)
-    check_course(Path(f"course-{seed}"), categories, assignments, students, total)
+    check_course(Path(f"course-{seed}"), categories, assignments, students, total, pass_mark)
 
-check_course(Path("large"), *draw_course(random.Random(0), 20, 20, 1000), 1_000_000)
+sixty = Fraction(60, 100)
+check_course(Path("large"), *draw_course(random.Random(0), 20, 20, 1000, sixty), 1_000_000, sixty)
 assert min(seen["raised"], seen["lowered"], seen["no grade"]) >= 20, seen
