@@ -1,3 +1,4 @@
+import ./course { OutOf }
 import ./samples { categories_of }
 
 fn points_of(categories: [Category], total: Total) -> List<List<Int>> {
@@ -17,6 +18,12 @@ test "weights are relative, so thirds can be exact" {
 test "a tiny assignment or category is still worth a point" {
   categories = categories_of([(1, 0, [10, 10, 10]), (99, 0, [1, 1000])])
   expect points_of(categories, 20) == [[1, 1, 1], [1, 16]]
+}
+
+test "twelve attendance marks outgrow their 5%, and the other categories pay in proportion" {
+  categories = categories_of([(5, 0, List.filled(12, OutOf(1))), (35, 0, [10, 30]), (60, 0, [100])])
+  expect points_of(categories, 100) == [List.filled(12, 1), [8, 24], [56]]
+  expect points_of(categories, 240) == [List.filled(12, 1), [21, 63], [144]]
 }
 
 test "practice with no weight is worth nothing" {

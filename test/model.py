@@ -74,6 +74,37 @@ def old_standing(categories, marks):
     return averages, sum(c.weight * averages[c] for c in averages) / weight if weight else None
 
 
+def largest_remainders(total, weights):
+    exact = [Fraction(total * weight) / sum(weights) for weight in weights]
+    shares = [math.floor(share) for share in exact]
+    by_remainder = sorted(range(len(weights)), key=lambda i: shares[i] - exact[i])
+    for i in by_remainder[:total - sum(shares)]:
+        shares[i] += 1
+    return shares
+
+
+def share_out(total, weights, minimums):
+    """Gives the first part that falls short its minimum, and shares the rest without it."""
+    shares = largest_remainders(total, weights)
+    for i, minimum in enumerate(minimums):
+        if shares[i] < minimum:
+            seen["held at a minimum"] += 1
+            rest = share_out(total - minimum, weights[:i] + weights[i + 1:], minimums[:i] + minimums[i + 1:])
+            return rest[:i] + [minimum] + rest[i:]
+    return shares
+
+
+def point_values(categories, assignments, total):
+    """Returns each assignment's points, in the order of the new gradebook's columns."""
+    groups = [[a for a in assignments if a.category is category] for category in categories]
+    minimums = [[1 if a.category.weight else 0 for a in group] for group in groups]
+    shares = share_out(total, [c.weight for c in categories], [sum(least) for least in minimums])
+    worth = {}
+    for group, share, least in zip(groups, shares, minimums):
+        worth.update(zip(group, share_out(share, [a.out_of for a in group], least)))
+    return worth
+
+
 def rounded_up(points):
     return Fraction(math.ceil(100 * points), 100)
 
@@ -150,7 +181,8 @@ def check_course(folder, categories, assignments, students, total, pass_mark):
     subprocess.run(command, check=True, stdout=subprocess.DEVNULL)
 
     possible, *rows = read(out / "gradebook.csv")
-    worth = {a: int(possible[a.name]) for a in assignments}
+    worth = point_values(categories, assignments, total)
+    assert list(possible.items())[2:2 + len(worth)] == [(a.name, str(worth[a])) for a in worth]
     assert sum(map(int, list(possible.values())[2:])) == total
     assert all((worth[a] > 0) == (a.category.weight > 0) for a in assignments)
     assert {row["assignment"]: int(row["points"]) for row in read(out / "points.csv")} \
@@ -170,11 +202,13 @@ def check_course(folder, categories, assignments, students, total, pass_mark):
 for seed in range(200):
     rng = random.Random(seed)
     pass_mark = rng.choice(PASS_MARKS) / 100
-    categories, assignments, students = draw_course(rng, rng.randint(1, 5), 6, 30, pass_mark)
-    total = rng.choice([len(assignments), 37, 100, 1000])
+    most = rng.choice([6, 6, 12])
+    categories, assignments, students = draw_course(rng, rng.randint(1, 5), most, 30, pass_mark)
+    total = max(len(assignments), rng.choice([1, len(assignments) + 3, 37, 100, 1000]))
     print("seed", seed)
     check_course(Path(f"course-{seed}"), categories, assignments, students, total, pass_mark)
 
 sixty = Fraction(60, 100)
 check_course(Path("large"), *draw_course(random.Random(0), 20, 20, 1000, sixty), 1_000_000, sixty)
-assert min(seen["raised"], seen["lowered"], seen["no grade"]) >= 20, seen
+for case in ["raised", "lowered", "no grade", "held at a minimum"]:
+    assert seen[case] >= 20, (case, seen)
