@@ -1,5 +1,5 @@
 #!/usr/bin/env python3
-"""Runs $PROGRAM on random courses and on a large one, and checks the files that it writes.
+"""Runs $PROGRAM on random courses and on a large one, and checks what it writes and prints.
 
 The old gradebook is modeled here in exact fractions, and the platform by adding up each row.
 """
@@ -7,6 +7,7 @@ import csv
 import math
 import os
 import random
+import re
 import subprocess
 from collections import Counter, defaultdict, namedtuple
 from decimal import Decimal
@@ -16,6 +17,11 @@ from pathlib import Path
 Category = namedtuple("Category", "name weight drops")
 Assignment = namedtuple("Assignment", "name category out_of")
 UNGRADED = {"EX": "excused work", "": "awaiting a grade", "pending": "awaiting a grade"}
+CAUSES = {
+    "excused work": "excused work would count as zero",
+    "awaiting a grade": "work awaiting a grade would count as zero",
+    "dropped score": "dropped scores would count again",
+}
 seen = Counter()
 
 
@@ -61,17 +67,20 @@ def draw_marks(rng, assignments, pass_mark):
 
 
 def old_standing(categories, marks):
-    """Returns the average of each category that has one, and the grade or None."""
-    averages = {}
+    """Returns each category's average if it has one, the dropped work, and the grade or None."""
+    averages, dropped = {}, set()
     for category in categories:
         graded = [a for a in marks if a.category is category and marks[a] not in UNGRADED]
         for _ in range(category.drops):
             if len(graded) > 1:
-                graded.remove(min(graded, key=lambda a: (Fraction(marks[a], a.out_of), -a.out_of)))
+                lowest = min(graded, key=lambda a: (Fraction(marks[a], a.out_of), -a.out_of))
+                graded.remove(lowest)
+                dropped.add(lowest)
         if graded:
             averages[category] = Fraction(sum(marks[a] for a in graded), sum(a.out_of for a in graded))
     weight = sum(category.weight for category in averages)
-    return averages, sum(c.weight * averages[c] for c in averages) / weight if weight else None
+    grade = sum(c.weight * averages[c] for c in averages) / weight if weight else None
+    return averages, dropped, grade
 
 
 def largest_remainders(total, weights):
@@ -109,6 +118,14 @@ def rounded_up(points):
     return Fraction(math.ceil(100 * points), 100)
 
 
+def rounded_down(points):
+    return Fraction(math.floor(100 * points), 100)
+
+
+def nearest(points):
+    return rounded_down(points + Fraction(1, 200))
+
+
 def as_text(cell):
     return str(Decimal(cell.numerator) / cell.denominator if isinstance(cell, Fraction) else cell)
 
@@ -123,20 +140,38 @@ def read(path):
         return list(csv.DictReader(file))
 
 
+def check_why(why, row, difference):
+    """The amounts add up to `difference`, and each but rounding undoes an adjustment."""
+    parts = [re.fullmatch(r"(.+) \((.+)\)", part) for part in why.split("; ") if part]
+    amounts = [(part[1], Fraction(part[2])) for part in parts]
+    assert sum(amount for _, amount in amounts) == difference
+
+    undone = [(cause, -Fraction(row["Adjustment: " + label])) for label, cause in CAUSES.items()]
+    assert [each for each in amounts if each[0] != "rounding"] == [each for each in undone if each[1]]
+    seen["several causes"] += len(amounts) > 2
+
+
 def check_student(categories, marks, worth, row, standing, listed, total, pass_mark):
-    averages, grade = old_standing(categories, marks)
+    averages, dropped, grade = old_standing(categories, marks)
     added_up = sum(Fraction(cell) for cell in list(row.values())[2:] if cell)
     earned = sum(Fraction(row[a.name] or 0) for a in marks)
-    by_assignment = {item["assignment"]: item for item in listed}
 
-    for a, mark in marks.items():
-        if mark in UNGRADED:
-            credit = by_assignment[a.name]
-            rate = averages.get(a.category, pass_mark if grade is None else grade)
-            assert row[a.name] == "" and credit["adjustment"] == UNGRADED[mark]
-            assert 0 <= Fraction(credit["points"]) - rate * worth[a] < Fraction(1, 100)
-        else:
-            assert abs(Fraction(row[a.name]) - Fraction(mark * worth[a], a.out_of)) <= Fraction(1, 200)
+    expected = []
+    for a, points in worth.items():
+        rate = averages.get(a.category, pass_mark if grade is None else grade)
+        if marks[a] in UNGRADED:
+            assert row[a.name] == ""
+            expected.append((a.name, UNGRADED[marks[a]], rounded_up(rate * points)))
+            continue
+
+        scored = nearest(marks[a] / a.out_of * points)
+        assert Fraction(row[a.name]) == scored
+        if a in dropped and scored != nearest(rate * points):
+            expected.append((a.name, "dropped score", nearest(rate * points) - scored))
+            seen["dropped"] += 1
+
+    assert expected == [(item["assignment"], item["adjustment"], Fraction(item["points"]))
+                        for item in listed if item["adjustment"] != "keeps pass or fail"]
 
     for heading in row:
         if heading.startswith("Adjustment: "):
@@ -152,19 +187,59 @@ def check_student(categories, marks, worth, row, standing, listed, total, pass_m
     assert (standing["would change"] == "yes") == (result(earned / total) != before)
     assert standing["would change"] == "no" or standing["why (in points)"]
     assert Fraction(standing["earned points"]) == earned
+    assert Fraction(standing["adjustments"]) == added_up - earned
     assert Fraction(standing["total points"]) == added_up
+    assert Fraction(standing["unadjusted %"]) == rounded_down(100 * earned / total)
     if grade is None:
         assert added_up == sum(rounded_up(pass_mark * points) for points in worth.values())
         seen["no grade"] += 1
     else:
         assert result(added_up / total) == before
         assert 0 <= 100 * grade - Fraction(standing["before %"]) < Fraction(1, 100)
+        assert Fraction(standing["after %"]) == rounded_down(100 * added_up / total)
+        check_why(standing["why (in points)"], row, earned - nearest(grade * total))
 
     correction = Fraction(row["Adjustment: keeps pass or fail"])
     if correction:
         assert result((added_up - correction) / total) != before
-        assert abs(added_up - grade * total) < Fraction(1, 100)
+        assert added_up == (rounded_up if before == "pass" else rounded_down)(grade * total)
         seen["raised" if correction > 0 else "lowered"] += 1
+
+
+def table_after(text, words):
+    """Returns the rows of the first table after these words, or none if they aren't there."""
+    table = re.search(r"(\n    .*)+", text.partition(words)[2])
+    return [re.split(" {2,}", line.strip()) for line in table[0].split("\n")[2:]] if table else []
+
+
+def check_summary(printed, standings):
+    def in_words(standing, stage):
+        percent = standing[stage + " %"]
+        return f"{standing[stage]} {percent}%" if percent else standing[stage]
+
+    changed = [each for each in standings if each["would change"] == "yes"]
+    assert ("Nobody's pass or fail would change" in printed) == (not changed)
+    assert table_after(printed, f"the standing of {len(changed)} student") == [
+        [each["id"], *(in_words(each, stage) for stage in ["before", "unadjusted", "after"]),
+         f"{each['name']}: {each['why (in points)']}"]
+        for each in changed
+    ]
+
+
+def check_policies(policies, adjustments, standings, total, pass_mark):
+    def rows(label, *columns):
+        return sorted([item[c] for c in columns] for item in adjustments if item["adjustment"] == label)
+
+    pass_line = re.search(f"passes with at least (.*) of {total} points", policies)[1]
+    assert Fraction(pass_line) == rounded_up(pass_mark * total)
+
+    placeholders = table_after(policies.partition("4. Excused work")[0], "3. Work awaiting")
+    assert sorted(placeholders) == rows("awaiting a grade", "assignment", "id", "points", "name")
+    corrections = table_after(policies, "Students at the pass mark")
+    assert sorted([id, points.lstrip("+"), name] for id, points, name in corrections) \
+        == rows("keeps pass or fail", "id", "points", "name")
+    assert table_after(policies, "Students with no grade yet") \
+        == [[each["id"], each["name"]] for each in standings if each["before"] == "no grade"]
 
 
 def check_course(folder, categories, assignments, students, total, pass_mark):
@@ -178,7 +253,7 @@ def check_course(folder, categories, assignments, students, total, pass_mark):
     out = folder / "new"
     options = ["--total", str(total), "--pass", as_text(100 * pass_mark), "--out", out]
     command = [os.environ["PROGRAM"], folder, *options]
-    subprocess.run(command, check=True, stdout=subprocess.DEVNULL)
+    printed = subprocess.check_output(command, encoding="utf-8")
 
     possible, *rows = read(out / "gradebook.csv")
     worth = point_values(categories, assignments, total)
@@ -188,8 +263,9 @@ def check_course(folder, categories, assignments, students, total, pass_mark):
     assert {row["assignment"]: int(row["points"]) for row in read(out / "points.csv")} \
         == {a.name: worth[a] for a in assignments}
 
+    adjustments = read(out / "adjustments.csv")
     listed = defaultdict(list)
-    for item in read(out / "adjustments.csv"):
+    for item in adjustments:
         listed[item["id"]].append(item)
 
     standings = read(out / "standings.csv")
@@ -197,6 +273,9 @@ def check_course(folder, categories, assignments, students, total, pass_mark):
     for i, (marks, row, standing) in enumerate(zip(students, rows, standings)):
         assert (row["id"], row["name"], standing["id"]) == (str(i), f"طالب, {i}", str(i))
         check_student(categories, marks, worth, row, standing, listed[str(i)], total, pass_mark)
+
+    check_summary(printed, standings)
+    check_policies((out / "by-hand.txt").read_text("utf-8"), adjustments, standings, total, pass_mark)
 
 
 for seed in range(200):
@@ -210,5 +289,5 @@ for seed in range(200):
 
 sixty = Fraction(60, 100)
 check_course(Path("large"), *draw_course(random.Random(0), 20, 20, 1000, sixty), 1_000_000, sixty)
-for case in ["raised", "lowered", "no grade", "held at a minimum"]:
+for case in ["raised", "lowered", "no grade", "held at a minimum", "dropped", "several causes"]:
     assert seen[case] >= 20, (case, seen)
