@@ -13,6 +13,10 @@ pub fn Fraction.new(top: Int, bottom: Int) -> Fraction {
 }
 
 pub fn Fraction.plus(self, other: Fraction) -> Fraction {
+  claim result.top.value()
+    == @top.value() * other.bottom.value() + other.top.value() * @bottom.value()
+  claim result.bottom.value() == @bottom.value() * other.bottom.value()
+
   Fraction {
     top: @top.mul(other.bottom).add(other.top.mul(@bottom)),
     bottom: @bottom.mul(other.bottom),
@@ -20,6 +24,9 @@ pub fn Fraction.plus(self, other: Fraction) -> Fraction {
 }
 
 pub fn Fraction.times(self, other: Fraction) -> Fraction {
+  claim result.top.value() == @top.value() * other.top.value()
+  claim result.bottom.value() == @bottom.value() * other.bottom.value()
+
   Fraction { top: @top.mul(other.top), bottom: @bottom.mul(other.bottom) }
 }
 
