@@ -13,7 +13,9 @@ pub data Assignment { name: Text, out_of: OutOf, position: Size }
 
 // `drops` is how many of a student's lowest scores are left out.
 pub data Category { name: Text, weight: Amount, drops: Size, assignments: List<Assignment> }
-  where not assignments.is_empty()
+  where not assignments.is_empty(),
+    // No two share a position, so a position says which assignment was dropped.
+    every i in 1..assignments.size { assignments[i - 1].position < assignments[i].position }
 
 // Work that wasn't handed in is a score of 0.
 pub type Mark = score(Amount) | excused | awaiting
