@@ -15,6 +15,34 @@ pub type Plan { pub readonly total: Total, pub readonly sections: List<Section> 
   claim every section in @sections {
     if section.category.weight > 0 { section.points.all(points => points >= 1) }
   }
+  // Work that didn't count still doesn't.
+  claim every section in @sections {
+    if section.category.weight == 0 { section.points.all(points => points == 0) }
+  }
+  // The categories' points follow their weights, and those within each follow what the work was out
+  // of.
+  claim apportion.follows_weights(
+    @sections.map(section => section.points.sum()),
+    @total,
+    @sections.map(section => as_part(section.category)),
+  )
+  claim every section in @sections { section.follows_out_ofs() }
+
+pub spec fn as_part(category: Category) -> Part {
+  Part {
+    weight: category.weight.units,
+    minimum: if category.weight > 0 { category.assignments.size } else { 0 },
+  }
+}
+
+pub spec fn Section.follows_out_ofs(self) -> Bool {
+  parts = @category.assignments.map(assignment => Part {
+    weight: assignment.out_of.units,
+    minimum: if @category.weight > 0 { 1 } else { 0 },
+  })
+
+  apportion.follows_weights(@points, @points.sum(), parts)
+}
 
 pub fn Plan.categories(self) -> List<Category> { @sections.map(section => section.category) }
 
@@ -52,12 +80,21 @@ pub fn make(categories: [Category], total: Total) -> Plan {
   if total < needed { fail TotalTooSmall { needed } }
 
   shares = apportion.shares(total, parts)
-  Plan { total, sections: List.filled_by(categories.size, i => section(categories[i], shares[i])) }
+  sections = List.filled_by(categories.size, i => section(categories[i], shares[i]))
+  prove sections.map(each => each.points.sum()) == shares
+  prove sections.map(each => as_part(each.category)) == parts
+  prove every i, category in categories {
+    if category.weight == 0 { shares[i] == 0 }
+  }
+
+  Plan { total, sections }
 }
 
 fn section(category: Category, share: Size) -> Section {
   claim result.category == category and result.points.sum() == share
   claim if category.weight > 0 { result.points.all(points => points >= 1) }
+  claim if share == 0 { result.points.all(points => points == 0) }
+  claim result.follows_out_ofs()
 
   parts = category.assignments.map(assignment => Part {
     weight: assignment.out_of.units,
