@@ -5,6 +5,11 @@ import big { Integer }
 pub type Fraction { pub readonly top: Integer, pub readonly bottom: Integer }
   claim @top.value() >= 0 and @bottom.value() > 0
 
+// A fraction as claims work with it.
+pub spec data Ratio { top: Int, bottom: Int }
+
+pub spec fn Fraction.ratio(self) -> Ratio { Ratio { top: @top.value(), bottom: @bottom.value() } }
+
 pub fn Fraction.new(top: Int, bottom: Int) -> Fraction {
   require top >= 0 and bottom > 0
   claim result.top.value() == top and result.bottom.value() == bottom

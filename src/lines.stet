@@ -1,6 +1,6 @@
 // Converts a student's mark for one assignment into earned points and an adjustment.
 import ./course { Assignment, Mark }
-import ./fraction { Fraction }
+import ./fraction { Fraction, Ratio }
 
 pub type Points = Decimal(2)
 
@@ -36,10 +36,30 @@ pub spec fn Line.shows_what_was_earned(self, mark: Mark) -> Bool {
   }
 }
 
-// The line's adjustment is at least `share` of what the assignment is worth.
-pub spec fn Line.credits_at_least(self, share: Fraction) -> Bool {
+// Work with no grade has an adjustment that says why. A score only has one if it was dropped.
+pub spec fn Line.is_labeled_for(self, mark: Mark, is_dropped: Bool) -> Bool {
+  match mark {
+    :excused => @adjustment?.kind == Kind.excused
+    :awaiting => @adjustment?.kind == Kind.awaiting
+    :score(_) => if @adjustment is some(top_up) {
+      is_dropped and top_up.kind is :dropped and top_up.points > 0
+    }
+  }
+}
+
+// The adjustment is `share` of what the assignment is worth, rounded up to a hundredth.
+pub spec fn Line.is_credited_at(self, share: Ratio) -> Bool {
   @adjustment is some(credit)
-    and credit.points.units * share.bottom.value() >= 100 * @worth * share.top.value()
+    and (credit.points.units - 1) * share.bottom < 100 * @worth * share.top
+    and 100 * @worth * share.top <= credit.points.units * share.bottom
+}
+
+// The line comes to `share` of its worth, to the nearest hundredth, unless more than that was
+// earned.
+pub spec fn Line.is_raised_to(self, share: Ratio) -> Bool {
+  units = @earned_points().units + @adjusted_points().units
+  200 * @worth * share.top < (2 * units + 1) * share.bottom
+    and (@adjustment is none or (2 * units - 1) * share.bottom <= 200 * @worth * share.top)
 }
 
 pub fn convert(
@@ -51,12 +71,9 @@ pub fn convert(
 ) -> Line {
   claim result.assignment == assignment and result.worth == worth
   claim result.shows_what_was_earned(mark)
-  claim if mark is :excused | :awaiting { result.credits_at_least(rate.value) }
-  claim if mark is :excused { result.adjustment?.kind == Kind.excused }
-  claim if mark is :awaiting { result.adjustment?.kind == Kind.awaiting }
-  claim if mark is :score(_) and result.adjustment is some(top_up) {
-    is_dropped and top_up.kind is :dropped and top_up.points > 0
-  }
+  claim result.is_labeled_for(mark, is_dropped)
+  claim if mark is :excused | :awaiting { result.is_credited_at(rate.value.ratio()) }
+  claim if mark is :score(_) and is_dropped { result.is_raised_to(rate.value.ratio()) }
 
   bare = Line { assignment, worth, earned: none, adjustment: none }
   match mark {

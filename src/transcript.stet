@@ -1,9 +1,9 @@
 // Moves one student's marks into points, and keeps their pass or fail.
 import ./course { Student }
-import ./fraction { Fraction }
+import ./fraction { Fraction, Ratio }
 import ./lines { Kind, Line, Points, Rate }
 import ./plan { Plan, Section, Total }
-import ./weighted
+import ./weighted { CategoryGrade }
 
 pub type PassMark = Decimal(2) where 0 <= it <= 100
 
@@ -68,27 +68,32 @@ fn rate_for(average: Fraction?, grade: Fraction?, pass_mark: PassMark) -> Rate {
   Rate { basis: :pass_mark, value: Fraction(pass_mark.units, 10_000) }
 }
 
-// Every assignment has a line that shows just what was earned. Work with no grade is credited at no
-// less than the first of these that the student has: a category average, a grade, the pass mark.
+// Every assignment has a line that shows just what was earned, and labels its adjustment. Work with
+// no grade is credited at the first of these that the student has: a category average, a grade, the
+// pass mark. A dropped score is raised to the same.
 pub spec fn is_fair(
   found: [Line],
   section: Section,
   student: Student,
-  average: Fraction?,
+  standing: CategoryGrade,
   grade: Fraction?,
   pass_mark: PassMark,
 ) -> Bool {
+  rate = match (standing.average else grade) {
+    some(share) => share.ratio()
+    none => Ratio { top: pass_mark.units, bottom: 10_000 }
+  }
+
   found.size == section.points.size and every i, line in found {
+    is_dropped = standing.dropped.has(line.assignment.position)
     line.assignment == section.category.assignments[i]
       and line.worth == section.points[i]
-      and line.assignment.position < student.marks.size
-      and line.shows_what_was_earned(student.marks[line.assignment.position])
-      and if student.marks[line.assignment.position] is :excused | :awaiting {
-        match (average else grade) {
-          some(share) => line.credits_at_least(share)
-          none => line.adjustment is some(credit)
-            and 100 * credit.points.units >= line.worth * pass_mark.units
-        }
+      and student.marks.get(line.assignment.position) is some(mark)
+      and line.shows_what_was_earned(mark)
+      and line.is_labeled_for(mark, is_dropped)
+      and match mark {
+        :excused | :awaiting => line.is_credited_at(rate)
+        :score(_) => if is_dropped { line.is_raised_to(rate) }
       }
   }
 }
@@ -103,7 +108,7 @@ fn section_lines(
     result,
     section,
     student,
-    weighted.category_grade(section.category, student).average,
+    weighted.category_grade(section.category, student),
     grade,
     pass_mark,
   )
@@ -133,7 +138,7 @@ pub fn convert(student: Student, plan: Plan, pass_mark: PassMark) -> Transcript 
       result.sections[i],
       section,
       student,
-      weighted.category_grade(section.category, student).average,
+      weighted.category_grade(section.category, student),
       result.grade,
       pass_mark,
     )

@@ -1,6 +1,6 @@
 // Grades a student as the current gradebook does.
 import ./course { Assignment, Category, Student }
-import ./fraction { Fraction }
+import ./fraction { Fraction, Ratio }
 
 // `dropped` has the dropped assignments' positions. There's no `average` if nothing is graded.
 pub data CategoryGrade { average: Fraction?, dropped: Set<Size> }
@@ -142,8 +142,6 @@ pub fn terms_for(categories: [Category], student: Student) -> List<Term> {
     average: category_grade(category, student).average,
   })
 }
-
-pub spec data Ratio { top: Int, bottom: Int }
 
 // The sum of each average times its weight.
 pub spec fn weighted_sum(terms: [Term]) -> Ratio {
