@@ -10,6 +10,10 @@ pub type Conversion {
   pub readonly pass_mark: PassMark,
   pub readonly transcripts: List<Transcript>,
 }
+  // Nobody's pass or fail changes.
+  claim every each in @transcripts {
+    transcript.keeps_result(each.total_units(), each.grade, @plan.total, @pass_mark)
+  }
 
 // The current gradebook shows a result that its scores don't give, so it must grade another way.
 pub data ResultDiffers { id: Text, is_listed_as_passing: Bool, grade: Fraction? }

@@ -2,7 +2,7 @@
 import ./conversion { Conversion }
 import ./fraction { Fraction }
 import ./lines { Kind, Points }
-import ./transcript { Transcript }
+import ./transcript { PassMark, Transcript }
 
 pub type Percent = Decimal(2)
 
@@ -24,7 +24,20 @@ pub fn Comparison.would_change(self) -> Bool { @unadjusted.outcome != @before.ou
 
 const no_grade = Standing { percent: none, outcome: :ungraded }
 
+pub spec fn outcome_at(scored: Int, out_of: Int, pass_mark: PassMark) -> Outcome {
+  if 10_000 * scored >= pass_mark.units * out_of { :passing } else { :failing }
+}
+
 pub fn compare(conversion: Conversion, student: Transcript) -> Comparison {
+  claim result.before.outcome == match student.grade {
+    some(grade) => outcome_at(grade.top.value(), grade.bottom.value(), conversion.pass_mark)
+    none => Outcome.ungraded
+  }
+
+  claim result.unadjusted.outcome
+    == outcome_at(student.earned().units, 100 * conversion.plan.total, conversion.pass_mark)
+  claim if conversion.transcripts.has(student) { result.after.outcome == result.before.outcome }
+
   unadjusted = of_points(conversion, student.earned())
   grade = student.grade else return Comparison { before: no_grade, unadjusted, after: no_grade }
   Comparison {

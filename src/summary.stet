@@ -4,7 +4,7 @@ import ./course { Number }
 import ./fraction { Fraction }
 import ./plan { Plan }
 import ./prose { listing }
-import ./standing { Standing, percent_of }
+import ./standing { Comparison, Standing, percent_of }
 
 pub fn of(conversion: Conversion) -> Text {
   students = conversion.transcripts.size.with_noun("student", "students")
@@ -29,9 +29,10 @@ fn weights(plan: Plan) -> Text {
 }
 
 fn changes(conversion: Conversion) -> Text {
+  comparisons = conversion.transcripts.map(each => standing.compare(conversion, each))
   var rows = List<List<Text>>()
-  for each in conversion.transcripts {
-    comparison = standing.compare(conversion, each)
+  for index, each in conversion.transcripts {
+    comparison = comparisons[index]
     if not comparison.would_change() { continue }
 
     stages = [comparison.before, comparison.unadjusted, comparison.after]
@@ -39,15 +40,25 @@ fn changes(conversion: Conversion) -> Text {
     rows.push([each.student.id] + stages.map(in_words) + ["{each.student.name}: {why}"])
   }
 
-  if rows.is_empty() {
-    return "Nobody's pass or fail would change, even without adjustments."
-  }
-
+  if rows.is_empty() { return verdict(comparisons) }
   """
-    Without adjustments, the standing of {rows.size.with_noun("student", "students")} would change. With them, nobody's does.
+    {verdict(comparisons)}
 
     {listing(["id", "before", "unadjusted", "after", "why (in points)"], [], rows)}
     """
+}
+
+fn verdict(comparisons: [Comparison]) -> Text {
+  // This is what makes "nobody's does" true.
+  proved require every each in comparisons { each.after.outcome == each.before.outcome }
+
+  count = comparisons.count(each => each.would_change())
+  if count == 0 {
+    return "Nobody's pass or fail would change, even without adjustments."
+  }
+
+  students = count.with_noun("student", "students")
+  "Without adjustments, the standing of {students} would change. With them, nobody's does."
 }
 
 fn in_words(stage: Standing) -> Text {

@@ -25,10 +25,25 @@ pub fn Transcript.adjusted(self, kind: Kind) -> Points {
   @sections.sum(section => section.sum(line => line.adjusted_for(kind)))
 }
 
+// All that was earned and every adjustment, in hundredths of a point.
+pub spec fn Transcript.total_units(self) -> Int { units_in(@sections) + @correction.units }
+
+pub spec fn units_in(sections: [List<Line>]) -> Int {
+  sections.sum(
+    section => section.sum(line => line.earned_points().units + line.adjusted_points().units)
+  )
+}
+
 // What the platform adds up.
-pub fn Transcript.total(self) -> Points { points_in(@sections) + @correction }
+pub fn Transcript.total(self) -> Points {
+  claim result.units == @total_units()
+
+  points_in(@sections) + @correction
+}
 
 fn points_in(sections: [List<Line>]) -> Points {
+  claim result.units == units_in(sections)
+
   sections.sum(section => section.sum(line => line.earned_points() + line.adjusted_points()))
 }
 
@@ -36,6 +51,13 @@ pub fn grade_passes(grade: Fraction, pass_mark: PassMark) -> Bool {
   claim result == (10_000 * grade.top.value() >= pass_mark.units * grade.bottom.value())
 
   grade.is_at_least(Fraction(pass_mark.units, 10_000))
+}
+
+// A student with this many hundredths of a point passes if, and only if, their grade does now.
+pub spec fn keeps_result(units: Int, grade: Fraction?, total: Total, pass_mark: PassMark) -> Bool {
+  current = grade else return true
+  (100 * units >= total * pass_mark.units)
+    == (10_000 * current.top.value() >= pass_mark.units * current.bottom.value())
 }
 
 // Returns the fewest points that pass.
@@ -127,9 +149,7 @@ pub fn convert(student: Student, plan: Plan, pass_mark: PassMark) -> Transcript 
   claim result.grade == weighted.course_grade(plan.categories(), student)
 
   // Nobody's pass or fail changes.
-  claim if result.grade is some(grade) {
-    (100 * result.total().units >= plan.total * pass_mark.units) == grade_passes(grade, pass_mark)
-  }
+  claim keeps_result(result.total_units(), result.grade, plan.total, pass_mark)
 
   // The move takes no points away from a student who is passing.
   claim if result.grade is some(grade) and grade_passes(grade, pass_mark) { result.correction >= 0 }
