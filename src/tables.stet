@@ -2,9 +2,10 @@
 import csv
 import ./conversion { Conversion }
 import ./course { adjustment_prefix }
-import ./lines { Adjustment, Basis, Kind, Line }
+import ./lines { Adjustment, Basis, Kind, Line, Points }
+import ./plan { Plan }
 import ./standing { Standing }
-import ./transcript { Transcript }
+import ./transcript { Transcript, keeps_result, total_by_labels }
 
 const correction_label = "keeps pass or fail"
 
@@ -15,31 +16,103 @@ fn as_csv(rows: [List<Text>]) -> Text {
   "\u{feff}{writer.take_text()}"
 }
 
+pub fn gradebook(conversion: Conversion) -> Text { as_csv(gradebook_rows(conversion)) }
+
+// What the platform makes of these cells, in hundredths of a point. An empty one adds nothing.
+spec fn added_up(cells: [Text]) -> Int { cells.sum(cell => Points.read(cell)?.units else 0) }
+
 // This has no subtotals, so that a platform that adds up a row gets the student's total.
-pub fn gradebook(conversion: Conversion) -> Text {
-  var header: List<Text> = ["id", "name"], possible: List<Text> = ["", "Points possible"]
+fn gradebook_rows(conversion: Conversion) -> List<List<Text>> {
+  claim result.size == 2 + conversion.transcripts.size
+
+  // The points possible add up to exactly the course total.
+  claim result[1][2..].sum(cell => cell.to_int() else 0) == conversion.plan.total
+
+  // Nobody's pass or fail changes, going by the cells that follow their id and name.
+  claim every i, each in conversion.transcripts {
+    row = result[2 + i]
+    row.size >= 2
+      and row[0] == each.student.id
+      and added_up(row[2..]) == each.total_units()
+      and keeps_result(added_up(row[2..]), each.grade, conversion.plan.total, conversion.pass_mark)
+  }
+
+  labels = Kind.all.map(kind => kind.label) + [correction_label]
+  var header: List<Text> = ["id", "name"]
   for section in conversion.plan.sections {
     header += section.category.assignments.map(assignment => assignment.name)
-    possible += section.points.map(points => "{points}")
   }
 
-  for label in Kind.all.map(kind => kind.label) + [correction_label] {
-    header.push("{adjustment_prefix} {label}")
-    possible.push("0")
-  }
+  header += labels.map(label => "{adjustment_prefix} {label}")
+  [header, possible_row(conversion.plan, labels.size)] + conversion.transcripts.map(gradebook_row)
+}
 
-  as_csv([header, possible] + conversion.transcripts.map(gradebook_row))
+fn possible_row(plan: Plan, adjustment_count: Size) -> List<Text> {
+  claim result.size >= 2 and result[2..].sum(cell => cell.to_int() else 0) == plan.total
+
+  possible = plan.sections.flat_map(section => section.points) + List.filled(adjustment_count, 0)
+  cells: List<Text> = possible.map(points => "{points}")
+  proof sum_of_flat_map(plan.sections, section => section.points, points => points)
+  prove possible.sum() == plan.total
+  prove cells.sum(cell => cell.to_int() else 0) == possible.sum()
+  row: List<Text> = ["", "Points possible"]
+  row + cells
 }
 
 fn gradebook_row(transcript: Transcript) -> List<Text> {
-  var row: List<Text> = [transcript.student.id, transcript.student.name]
-  for section in transcript.sections {
-    row += section.map(line => line.earned.map(earned => "{earned}") else "")
+  claim result.size >= 2 and result[0] == transcript.student.id
+  claim added_up(result[2..]) == transcript.total_units()
+
+  cells = earned_cells(transcript) + adjustment_cells(transcript)
+  prove added_up(cells) == transcript.total_units() by { total_by_labels(transcript) }
+  names: List<Text> = [transcript.student.id, transcript.student.name]
+  prove (names + cells)[2..] == cells
+  names + cells
+}
+
+fn earned_cells(transcript: Transcript) -> List<Text> {
+  claim added_up(result) == transcript.earned_units()
+
+  // No adjustment is mixed into a score.
+  claim result.map(cell => Points.read(cell))
+    == transcript.sections.flat_map(section => section.map(line => line.earned))
+
+  earned = transcript.sections.flat_map(section => section.map(line => line.earned))
+  prove earned.sum(points => points?.units else 0) == transcript.earned_units() by {
+    sum_of_flat_map(
+      transcript.sections,
+      section => section.map(line => line.earned),
+      points => points?.units else 0,
+    )
   }
 
-  for kind in Kind.all { row.push("{transcript.adjusted(kind)}") }
-  row.push("{transcript.correction}")
-  row
+  earned.map(as_cell)
+}
+
+fn adjustment_cells(transcript: Transcript) -> List<Text> {
+  claim added_up(result)
+    == Kind.all.sum(kind => transcript.adjusted_units(kind)) + transcript.correction.units
+
+  amounts = Kind.all.map(kind => transcript.adjusted(kind)) + [transcript.correction]
+  cells = amounts.map(points => as_cell(points))
+  prove added_up(cells) == amounts.sum(points => points.units)
+  cells
+}
+
+fn as_cell(points: Points?) -> Text {
+  claim Points.read(result) == points and result.is_empty() == (points is none)
+
+  if points is some(amount) { amount.text() } else { "" }
+}
+
+proof fn sum_of_flat_map<T: Exact, U: Exact>(
+  items: [T],
+  pieces: fn(T) -> List<U>,
+  value: fn(U) -> Int,
+) {
+  claim items.flat_map(pieces).sum(value) == items.sum(item => pieces(item).sum(value))
+
+  if items.size > 0 { sum_of_flat_map(items[..items.size - 1], pieces, value) }
 }
 
 pub fn points(conversion: Conversion) -> Text {

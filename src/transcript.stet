@@ -18,11 +18,39 @@ pub data Transcript {
 
 // What the platform would add up if there were no adjustments.
 pub fn Transcript.earned(self) -> Points {
+  claim result.units == @earned_units()
+
   @sections.sum(section => section.sum(line => line.earned_points()))
 }
 
 pub fn Transcript.adjusted(self, kind: Kind) -> Points {
+  claim result.units == @adjusted_units(kind)
+
   @sections.sum(section => section.sum(line => line.adjusted_for(kind)))
+}
+
+pub spec fn Transcript.earned_units(self) -> Int {
+  @sections.sum(section => section.sum(line => line.earned_points().units))
+}
+
+pub spec fn Transcript.adjusted_units(self, kind: Kind) -> Int {
+  @sections.sum(section => section.sum(line => line.adjusted_for(kind).units))
+}
+
+// Every point in the total was earned, or else is under exactly one label.
+pub proof fn total_by_labels(found: Transcript) {
+  claim found.total_units()
+    == found.earned_units()
+      + Kind.all.sum(kind => found.adjusted_units(kind))
+      + found.correction.units
+
+  prove every section in found.sections {
+    section.sum(line => line.earned_points().units + line.adjusted_points().units)
+      == section.sum(line => line.earned_points().units)
+        + section.sum(line => line.adjusted_for(:excused).units)
+        + section.sum(line => line.adjusted_for(:awaiting).units)
+        + section.sum(line => line.adjusted_for(:dropped).units)
+  }
 }
 
 // All that was earned and every adjustment, in hundredths of a point.
