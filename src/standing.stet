@@ -2,6 +2,7 @@
 import ./conversion { Conversion }
 import ./fraction { Fraction }
 import ./lines { Kind, Points }
+import ./plan { Total }
 import ./transcript { PassMark, Transcript }
 
 pub type Percent = Decimal(2)
@@ -62,21 +63,39 @@ table cause(kind: Kind) -> Str {
   :dropped  => "dropped scores would count again"
 }
 
-// Lists what separates the student's earned points from their current grade. The amounts add up to
-// that difference.
-pub fn why(conversion: Conversion, student: Transcript) -> Text {
-  grade = student.grade else return "nothing is graded yet, so the total is held at the pass mark"
+data Difference { cause: Text, points: Points }
 
-  var causes = List<Text>()
-  for kind in Kind.all {
+// Lists what separates the student's earned points from their current grade.
+fn differences(student: Transcript, grade: Fraction, total: Total) -> List<Difference> {
+  claim result.sum(each => each.points.units)
+    == student.earned_units() - grade.nearest_of(100 * total)
+
+  var found = List<Difference>()
+  for at, kind in Kind.all {
+    invariant found.sum(each => each.points.units)
+      == -Kind.all[..at].sum(done => student.adjusted_units(done))
+
     points = student.adjusted(kind)
-    if points != 0 { causes.push("{cause(kind)} ({signed(-points)})") }
+    if points != 0 {
+      found.push(Difference { cause: cause(kind), points: -points })
+    }
   }
 
-  exact = Points.units(grade.nearest_of(100 * conversion.plan.total))
+  proof transcript.total_by_labels(student)
+  exact = Points.units(grade.nearest_of(100 * total))
   rounding = student.total() - student.correction - exact
-  if rounding != 0 or student.correction != 0 { causes.push("rounding ({signed(rounding)})") }
-  causes.join("; ")
+  if rounding != 0 or student.correction != 0 {
+    found.push(Difference { cause: "rounding", points: rounding })
+  }
+
+  found
+}
+
+pub fn why(conversion: Conversion, student: Transcript) -> Text {
+  grade = student.grade else return "nothing is graded yet, so the total is held at the pass mark"
+  differences(student, grade, conversion.plan.total)
+    .map(each => "{each.cause} ({signed(each.points)})")
+    .join("; ")
 }
 
 pub fn signed(points: Points) -> Text {
