@@ -14,11 +14,22 @@ pub type Conversion {
   claim every each in @transcripts {
     transcript.keeps_result(each.total_units(), each.grade, @plan.total, @pass_mark)
   }
+  claim every each in @transcripts { agrees_with_listed(each, @pass_mark) }
 
 // The current gradebook shows a result that its scores don't give, so it must grade another way.
 pub data ResultDiffers { id: Text, is_listed_as_passing: Bool, grade: Fraction? }
 
+// If the current gradebook's own result was given, the grade has the same one.
+pub spec fn agrees_with_listed(found: Transcript, pass_mark: PassMark) -> Bool {
+  is_listed_as_passing = found.student.is_listed_as_passing else return true
+  found.grade is some(grade)
+    and is_listed_as_passing
+      == (10_000 * grade.top.value() >= pass_mark.units * grade.bottom.value())
+}
+
 fn check_listed_result(found: Transcript, pass_mark: PassMark) {
+  claim succeeds == agrees_with_listed(found, pass_mark)
+
   is_listed_as_passing = found.student.is_listed_as_passing else return
   if found.grade.map(grade => transcript.grade_passes(grade, pass_mark)) != is_listed_as_passing {
     fail ResultDiffers { id: found.student.id, is_listed_as_passing, grade: found.grade }
