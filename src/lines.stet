@@ -22,6 +22,9 @@ pub data Line { assignment: Assignment, worth: Int, earned: Points?, adjustment:
 pub fn Line.earned_points(self) -> Points { @earned else 0 }
 pub fn Line.adjusted_points(self) -> Points { @adjustment?.points else 0 }
 
+// All that the line adds to a total, in hundredths of a point.
+pub spec fn Line.total_units(self) -> Int { @earned_points().units + @adjusted_points().units }
+
 pub fn Line.adjusted_for(self, kind: Kind) -> Points {
   if @adjustment?.kind == kind { @adjusted_points() } else { 0 }
 }
@@ -57,7 +60,7 @@ pub spec fn Line.is_credited_at(self, share: Ratio) -> Bool {
 // The line comes to `share` of its worth, to the nearest hundredth, unless more than that was
 // earned.
 pub spec fn Line.is_raised_to(self, share: Ratio) -> Bool {
-  units = @earned_points().units + @adjusted_points().units
+  units = @total_units()
   200 * @worth * share.top < (2 * units + 1) * share.bottom
     and (@adjustment is none or (2 * units - 1) * share.bottom <= 200 * @worth * share.top)
 }

@@ -45,7 +45,7 @@ pub proof fn total_by_labels(found: Transcript) {
       + found.correction.units
 
   prove every section in found.sections {
-    section.sum(line => line.earned_points().units + line.adjusted_points().units)
+    section.sum(line => line.total_units())
       == section.sum(line => line.earned_points().units)
         + section.sum(line => line.adjusted_for(:excused).units)
         + section.sum(line => line.adjusted_for(:awaiting).units)
@@ -57,9 +57,7 @@ pub proof fn total_by_labels(found: Transcript) {
 pub spec fn Transcript.total_units(self) -> Int { units_in(@sections) + @correction.units }
 
 pub spec fn units_in(sections: [List<Line>]) -> Int {
-  sections.sum(
-    section => section.sum(line => line.earned_points().units + line.adjusted_points().units)
-  )
+  sections.sum(section => section.sum(line => line.total_units()))
 }
 
 // What the platform adds up.
@@ -181,6 +179,11 @@ pub fn convert(student: Student, plan: Plan, pass_mark: PassMark) -> Transcript 
 
   // The move takes no points away from a student who is passing.
   claim if result.grade is some(grade) and grade_passes(grade, pass_mark) { result.correction >= 0 }
+
+  // There's a correction just when the result would change without one.
+  claim (result.correction == 0)
+    == keeps_result(units_in(result.sections), result.grade, plan.total, pass_mark)
+
   claim every i, section in plan.sections {
     is_fair(
       result.sections[i],
