@@ -128,6 +128,24 @@ test "a course with no students yet still gets its point values" with scenarios 
   })
 }
 
+// The proofs only cover a conversion that finishes, so this looks for one that overflows.
+test "the ends of every range are converted" with scenarios {
+  (weight, out_of) = (each("0.0001", "1000000"), each("0.0001", "1000000"))
+  (total, pass_mark) = (each(4, 1_000_000), each("0.01", "100"))
+  with_example(() => {
+    write_file("old/categories.csv", "category,weight,drop\nX,{weight},1\nY,1000000,9\n")
+    write_file(
+      "old/assignments.csv",
+      "assignment,category,out of\nA,X,{out_of}\nB,X,0.0001\nC,X,1000000\nD,Y,{out_of}\n",
+    )
+    write_file("old/scores.csv", "id,name,A,B,C,D\n1,Top,1000000,0,EX,\n2,Low,0,0,0,0\n3,New,,,,\n")
+    expect run_command("old --total {total} --pass {pass_mark} --out new").exit_code == 0
+
+    after = lines_of("standings.csv").map(line => copy line.split(',').list()[7])
+    expect after == ["after", "pass", "fail", "no grade"]
+  })
+}
+
 test "a name can't run as a formula in a spreadsheet" with scenarios {
   with_example(() => {
     write_file("old/scores.csv", scores.replace("Amal Haddad", "=1+1"))
