@@ -1,5 +1,4 @@
 // Shares a whole number of points among several parts, in proportion to their weights.
-import ./fraction { ratios_chain }
 
 type Whole = Decimal(0)
 
@@ -61,8 +60,9 @@ pub fn shares(total: Size, parts: [Part]) -> List<Int> {
       weights == parts.map(part => Int(part.weight)) and held == List.filled(parts.size, 0)
     }
 
-    // Each hold leaves fewer points for each unit of weight, so a held part stays short.
     invariant weights.size == parts.size and held.size == parts.size
+
+    // Each hold leaves fewer points for each unit of weight, so a held part stays short.
     invariant (total - held.sum()) * whole_weight(parts) <= total * weights.sum()
     invariant every i, part in parts {
       (weights[i] == part.weight and held[i] == 0)
@@ -92,7 +92,6 @@ pub fn shares(total: Size, parts: [Part]) -> List<Int> {
 
     prove weights[short] == parts[short].weight and held[short] == 0
     prove left * parts[short].weight <= parts[short].minimum * whole
-    prove parts[short].weight <= whole
     proof holding_lowers_the_rate(parts[short], left, whole, total, whole_weight(parts))
     prove every part in parts {
       if left * part.weight <= part.minimum * whole {
@@ -104,10 +103,6 @@ pub fn shares(total: Size, parts: [Part]) -> List<Int> {
 
     prove if meets_minimums(total, parts) {
       held.sum() == 0 and weights.sum() == whole_weight(parts)
-    }
-
-    prove if meets_minimums(total, parts) {
-      parts[short].minimum * whole_weight(parts) < (found[short] + 1) * whole_weight(parts)
     }
 
     held[short] = parts[short].minimum
@@ -133,7 +128,6 @@ proof fn holding_lowers_the_rate(short: Part, left: Int, whole: Int, points: Int
   claim (left - short.minimum) * weight <= points * (whole - short.weight)
 
   prove (left - short.minimum) * whole * weight <= left * (whole - short.weight) * weight
-  prove left * weight * (whole - short.weight) <= points * whole * (whole - short.weight)
 }
 
 // Shares that all follow the one rate of `left / whole` are in proportion to each other.
@@ -147,20 +141,11 @@ proof fn one_rate_is_even(found: [Int], total: Int, parts: [Part], left: Int, wh
 
   claim every i, part in parts {
     if found[i] > part.minimum { (found[i] - 1) * whole_weight(parts) < total * part.weight }
-  } by {
-    ratios_chain(found[i] - 1, part.weight, left, whole, total, whole_weight(parts))
   }
 
   claim every i, part in parts {
     if found[i] > part.minimum {
       every j, other in parts { (found[i] - 1) * other.weight < (found[j] + 1) * part.weight }
-    }
-  } by {
-    prove part.weight > 0 and left > 0
-    prove every j, other in parts {
-      (found[i] - 1) * other.weight < (found[j] + 1) * part.weight
-    } by {
-      ratios_chain(found[i] - 1, part.weight, left, whole, found[j] + 1, other.weight)
     }
   }
 }

@@ -64,17 +64,6 @@ pub fn Fraction.nearest_of(self, whole: Int) -> Int {
   (@floor_of(2 * whole) + 1).floor_div(2)
 }
 
-// If a/b <= c/d <= e/f, then a/b <= e/f, and it's less if either step is.
-pub proof fn ratios_chain(a: Int, b: Int, c: Int, d: Int, e: Int, f: Int) {
-  require b >= 0, d > 0, f >= 0, a * d <= c * b, c * f <= e * d
-  claim a * f <= e * b
-  claim if (a * d < c * b and f > 0) or (c * f < e * d and b > 0) { a * f < e * b }
-
-  prove a * d * f <= c * b * f and c * f * b <= e * d * b
-  prove if a * d < c * b and f > 0 { a * d * f < c * b * f }
-  prove if c * f < e * d and b > 0 { c * f * b < e * d * b }
-}
-
 test "thirds add up to exactly one" {
   sum = Fraction(1, 3).plus(Fraction(2, 3))
   expect sum.is_at_least(Fraction(1, 1)) and Fraction(1, 1).is_at_least(sum)

@@ -33,11 +33,8 @@ proof fn average_passes(
   claim is_not_failing(standing.average, pass_mark)
 
   graded = graded_work(category.assignments, student)
-  prove every work in graded { pass_mark.units * work.out_of <= 10_000 * work.score }
   kept = standing.kept(graded)
   sum_le(kept, work => pass_mark.units * work.out_of, work => 10_000 * work.score)
-  sum_scaled(kept, pass_mark.units, work => work.out_of, work => pass_mark.units * work.out_of)
-  sum_scaled(kept, 10_000, work => work.score, work => 10_000 * work.score)
 }
 
 proof fn mean_passes(terms: [Term], pass_mark: PassMark) {
@@ -51,9 +48,6 @@ proof fn mean_passes(terms: [Term], pass_mark: PassMark) {
     if last.average is some(average) {
       sum = weighted_sum(rest)
       share = average.ratio()
-      prove graded_weight(terms) == graded_weight(rest) + last.weight
-      prove 10_000 * sum.top * share.bottom
-        >= pass_mark.units * sum.bottom * graded_weight(rest) * share.bottom
       prove 10_000 * share.top * last.weight * sum.bottom
         >= pass_mark.units * share.bottom * last.weight * sum.bottom
     }
@@ -73,18 +67,9 @@ proof fn section_is_held(
   require standing.average is none or section.points.all(points => points == 0)
   claim pass_mark.units * section.points.sum() <= 100 * found.sum(line => line.total_units())
 
-  prove if standing.average is none {
-    every assignment in section.category.assignments {
-      student.marks.get(assignment.position) is not some(:score(_))
-    }
-  }
-
-  prove every line in found { pass_mark.units * line.worth <= 100 * line.total_units() }
-
   prove found.sum(line => line.worth) == section.points.sum()
 
   sum_le(found, line => pass_mark.units * line.worth, line => 100 * line.total_units())
-  sum_scaled(found, pass_mark.units, line => line.worth, line => pass_mark.units * line.worth)
 }
 
 // A student with no score below the pass mark has enough points to pass, however much of their work
@@ -114,7 +99,6 @@ pub proof fn only_a_low_score_can_fail(student: Student, plan: Plan, pass_mark: 
   }
 
   mean_passes(terms, pass_mark)
-  prove is_not_failing(found.grade, pass_mark)
   if found.grade is none {
     prove every term in terms { term.average is none or term.weight == 0 }
     prove every i, section in plan.sections {
@@ -136,7 +120,5 @@ pub proof fn only_a_low_score_can_fail(student: Student, plan: Plan, pass_mark: 
       section => section.points.sum(),
       section => pass_mark.units * section.points.sum(),
     )
-    prove plan.sections.sum(section => pass_mark.units * section.points.sum())
-      <= 100 * transcript.units_in(found.sections)
   }
 }

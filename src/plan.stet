@@ -83,9 +83,6 @@ pub fn make(categories: [Category], total: Total) -> Plan {
   sections = List.filled_by(categories.size, i => section(categories[i], shares[i]))
   prove sections.map(each => each.points.sum()) == shares
   prove sections.map(each => as_part(each.category)) == parts
-  prove every i, category in categories {
-    if category.weight == 0 { shares[i] == 0 }
-  }
 
   Plan { total, sections }
 }

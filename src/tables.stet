@@ -66,7 +66,6 @@ fn gradebook_row(transcript: Transcript) -> List<Text> {
   cells = earned_cells(transcript) + adjustment_cells(transcript)
   prove added_up(cells) == transcript.total_units() by { total_by_labels(transcript) }
   names: List<Text> = [transcript.student.id, transcript.student.name]
-  prove (names + cells)[2..] == cells
   names + cells
 }
 

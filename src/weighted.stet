@@ -78,13 +78,7 @@ fn scores_in(category: Category, student: Student) -> List<Graded> {
   claim has_distinct_positions(result)
 
   var graded = List<Graded>()
-  for at, assignment in category.assignments {
-    invariant graded == graded_work(category.assignments[..at], student)
-    invariant has_distinct_positions(graded)
-    invariant every work in graded {
-      at > 0 and work.position <= category.assignments[at - 1].position
-    }
-
+  for assignment in category.assignments {
     :score(score) = student.mark(assignment) else continue
     graded.push(Graded {
       position: assignment.position,
