@@ -15,6 +15,10 @@
    mark and reported as "no grade", and teachers are told that it isn't a pass. Each credit is rounded
    up, so a pass mark such as 59.5 can leave them above it, by under 0.01 points an assignment.
 5. **Which file formats do the two systems use?** SPEC.md names none, so both sides are plain CSV.
+6. **Should a total be refused if the one-point minimum bends the weights?** It isn't. At a total of
+   100, twelve attendance marks turn a 5% category into 12%. Everyone keeps their pass or fail, but a
+   percentage can move by 7 points, which "why" calls rounding. The summary shows both weights, and a
+   total of 240 avoids it.
 
 ## Rules that must always hold
 1. Nobody who is passing fails because of the move, and nobody who is failing passes.

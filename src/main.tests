@@ -110,6 +110,34 @@ test "the summary names those whose standing would change" with scenarios {
   })
 }
 
+// Twelve one-point marks make attendance 12% of the course, which moves a total by whole points.
+test "results are kept when attendance outgrows its 5%" with scenarios {
+  days = List.filled_by(12, day => "D{day}")
+  with_example(() => {
+    write_file("old/categories.csv", "category,weight,drop\nAttendance,5,\nExams,95,\n")
+    write_file(
+      "old/assignments.csv",
+      "assignment,category,out of\nFinal,Exams,100\n"
+        + days.map(day => "{day},Attendance,1\n").join(""),
+    )
+    write_file(
+      "old/scores.csv",
+      "id,name,Final,{days.join(",")}\n1,Absent,65{",0".repeat(12)}\n2,Present,56{",1".repeat(12)}\n",
+    )
+    expect run_command(usual).stdout.contains("     5.00%  12.00%      12  Attendance\n")
+    expect lines_of("standings.csv")[1..] == [
+      "1,Absent,61.75,pass,57.20,fail,61.75,pass,57.20,4.55,61.75,yes,rounding (-4.55)",
+      "2,Present,58.20,fail,61.28,pass,58.20,fail,61.28,-3.08,58.20,yes,rounding (+3.08)",
+    ]
+    expect lines_of("adjustments.csv")[1..] == [
+      "1,Absent,keeps pass or fail,,4.55,"
+        + "rounding would have turned a pass into a fail: this restores the earlier percentage",
+      "2,Present,keeps pass or fail,,-3.08,"
+        + "rounding would have turned a fail into a pass: this restores the earlier percentage",
+    ]
+  })
+}
+
 test "likely typing mistakes are pointed out" with scenarios {
   with_example(() => {
     write_file("old/categories.csv", categories.replace("20%", "2%"))
