@@ -52,20 +52,44 @@ gradebook rounds 59.5% up to 60%, use `--pass 59.5`.
 [NOTES.md](NOTES.md) has what this assumes about the two systems.
 
 ## What's proved, and what's tested
-Proved, of every conversion that finishes:
-- A student's new total reaches the pass mark exactly when their current grade does.
-- Excused work and work awaiting a grade each get a credit of at least the amount above. The
-  correction for rounding takes nothing from a student who is passing.
-- The assignments' points are whole and add up to exactly the total, and each one in a category with
-  any weight is worth at least a point. A total is refused only if it's too small for that.
-- Earned points are the score's own percentage of the assignment's points, to the nearest hundredth,
-  with no adjustment mixed in. Work with no grade earns nothing.
-- No student is left out.
+Proved, of every conversion that finishes, starting from the scores as they were read:
+- **The current grade.** A category drops its lowest percentages, keeps at least one score, and leaves
+  out excused and awaiting work. Its average is the points scored out of the points possible on the
+  rest. The grade is the exact weighted mean of the categories that have an average. It gives the same
+  pass or fail as every `result` that's listed.
+- **Pass or fail.** The cells of a student's row in gradebook.csv add up to their total, which reaches
+  the pass mark exactly when their current grade does. Every student has a row. The outcome after is
+  the outcome before, so the summary's "nobody's does" is true. A student with no grade has no result
+  to keep, and is "no grade" on both sides.
+- **Work with no grade.** A student with no score below the pass mark has enough points to pass,
+  however much of their work is excused or awaiting a grade.
+- **Adjustments.** Excused work and work awaiting a grade get the amount above, rounded up to a
+  hundredth, and a dropped score gets it to the nearest hundredth. Each is of the right kind, and no
+  other score has one. There's a correction only if the result would change without it, and it takes
+  nothing from a student who is passing.
+- **Earned points** are the score's own percentage of the assignment's points, to the nearest
+  hundredth, and its cell has no adjustment mixed in. Work with no grade earns nothing.
+- **Point values** are whole, and the "Points possible" row adds up to exactly the total. An
+  assignment is worth at least a point if its category has any weight, and otherwise nothing. A total
+  is refused only if it's too small for that.
+- **Weights.** If every category's exact share covers a point for each of its assignments, each is
+  within a point of that share. Otherwise, only a category at its minimum can be a whole point over.
+  The others share the rest evenly: if one gave a point to any other category, it would have fewer
+  points for its weight than that one. The same holds for the assignments within a category, going by
+  what they were out of.
+- **Why.** The amounts add up to the earned points less the current grade, in points to the nearest
+  hundredth.
 
-Only tested: reading the files, working out the current grades and averages (including which scores
-are dropped), the amounts for dropped scores, adding a student's points into their total, how closely
-the points follow the weights, and all that's written or printed. test/model.py checks the written
-tables against a separate, exact model. Saving all of the files or none is tested under simulated
-crashes and disk failures.
+Only tested:
+- Reading the files, and that a conversion finishes and isn't refused for a `result` that agrees.
+- Which assignment or category gets a spare point, the size of a correction, and the percentages shown.
+- Writing gradebook.csv's cells as CSV, and that each is under the right heading. The proofs stop at
+  the text of those cells. For the other files and the summary, they stop before any text is made.
+- That the results are private and overwrite nothing. Saving all of the files or none is tested under
+  simulated crashes and disk failures.
+
+test/model.py works out the grades, the point values and the adjustments separately, in exact
+fractions, for 200 random courses with various pass marks and a large one. It checks the written files
+and the summary against those.
 
 10,000 students with 200 assignments each take about 2 seconds and 1 GB of memory.

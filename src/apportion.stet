@@ -16,7 +16,7 @@ pub spec fn is_near(share: Int, total: Int, weight: Int, whole: Int) -> Bool {
   (share - 1) * whole < total * weight < (share + 1) * whole
 }
 
-// The shares are as near to the weights as the minimums allow.
+// How near the shares have to be to the weights, with or without a minimum in the way.
 pub spec fn follows_weights(found: [Int], total: Int, parts: [Part]) -> Bool {
   found.size == parts.size and every i, part in parts {
     // If no minimum gets in the way, each share is within a point of its exact proportion.
