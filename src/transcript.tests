@@ -37,6 +37,19 @@ test "rounding the point values neither fails nor passes anyone" {
   expect (just_under.earned(), just_under.correction, just_under.total()) == (6.4, -0.41, 5.99)
 }
 
+// The three quizzes become 4, 3 and 3 points, and the four exercises a point each.
+test "excusing a zero, or grading it again, takes no points away" {
+  categories = categories_of([(95, 0, [10, 10, 10]), (5, 0, [1, 1, 1, 1])])
+  others: List<Mark> = each(
+    [:score(7), :score(7), :score(7.5), :score(1), :score(0), :score(0)],
+    [:score(5), :score(5), :score(5), :score(1), :score(1), :score(1)],
+  )
+
+  with_zero = moved(categories, others + [:score(0)], 14)
+  with_no_grade = moved(categories, others + [each(Mark.excused, Mark.awaiting)], 14)
+  expect with_no_grade.total() >= with_zero.total()
+}
+
 test "the largest scores and total don't overflow" {
   categories = categories_of([(1_000_000, 1, [0.0001, 0.0001, 0.0001])])
   found = moved(categories, [:score(1_000_000), :score(0), :excused], 1_000_000)
