@@ -1,6 +1,6 @@
-// Proves, from the student's side, that work with no grade can't make anyone fail. The last claim
-// here names no average, drop or credit, so it would catch a mistake that the rules for those share
-// with their code.
+// Proves, from the student's side, that work with no grade can't make anyone fail, and that nobody
+// is overtaken through a correction. Those two claims name no average, drop or credit, so they
+// would catch a mistake that the rules for those share with their code.
 import ./course { Category, Student }
 import ./fraction { Fraction }
 import ./lines { Line }
@@ -121,4 +121,23 @@ pub proof fn only_a_low_score_can_fail(student: Student, plan: Plan, pass_mark: 
       section => pass_mark.units * section.points.sum(),
     )
   }
+}
+
+// A correction never puts a student ahead of one whose grade, and whose points without a
+// correction, are both at least as high.
+pub proof fn corrections_keep_the_order(
+  lower: Student,
+  higher: Student,
+  plan: Plan,
+  pass_mark: PassMark,
+) {
+  spec low = transcript.convert(lower, plan, pass_mark)
+  spec high = transcript.convert(higher, plan, pass_mark)
+
+  require low.grade is some(low_grade)
+    and high.grade is some(high_grade)
+    and high_grade.is_at_least(low_grade)
+  require transcript.units_in(high.sections) >= transcript.units_in(low.sections)
+
+  claim high.total_units() >= low.total_units()
 }

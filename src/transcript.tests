@@ -110,3 +110,26 @@ test "a student is never shown below their worst score, whatever is ungraded" (
   found = moved(categories, marks, total).total()
   expect 6 * found.units >= 100 * total * worst - 3 * scores.size - 6
 }
+
+test "work with no grade never leaves a student with fewer points than a zero would" (
+  works: List<Work>,
+  quiz_weight: Small,
+  drops: Small,
+  spare: Small,
+) {
+  (categories, marks) = drawn_course(works, quiz_weight, drops)
+  total = marks.size + spare
+
+  // Corrections come and go where the pass mark is at the student's points, or at their grade.
+  uncorrected = moved(categories, marks, total, 0)
+  grade = uncorrected.grade else Fraction(60, 100)
+  pass_mark = PassMark.units(each(100 * uncorrected.total().units / total, grade.floor_of(10_000)))
+
+  with_no_grade = moved(categories, marks, total, pass_mark)
+  for position, mark in marks {
+    if mark is :score(_) { continue }
+    var zeroed = copy marks
+    zeroed[position] = :score(0)
+    expect with_no_grade.total() >= moved(categories, zeroed, total, pass_mark).total()
+  }
+}
