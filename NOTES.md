@@ -22,7 +22,8 @@
 
 ## Rules that must always hold
 1. Nobody who is passing fails because of the move, and nobody who is failing passes.
-2. Excused work and work awaiting a grade never count against anyone.
+2. Excused work and work awaiting a grade never count against anyone. Such work never leaves a student
+   with fewer points than a zero would.
 3. The assignments' points are whole numbers that add up to exactly the course total.
 4. An earned score is only what the student earned. Every adjustment is separate, and labeled.
 5. Work that counted before still counts: it's worth at least one point.

@@ -47,7 +47,7 @@ gradebook rounds 59.5% up to 60%, use `--pass 59.5`.
 |-|-|
 | excused work, awaiting a grade | The assignment's points times the student's average in its category, or else their course grade, or else the pass mark |
 | dropped score | What raises that score to the student's average in its category |
-| keeps pass or fail | Only if rounding would change the result: what restores the old percentage. It can be negative |
+| keeps pass or fail | Only if rounding would change the result: the least that takes the student back across the pass mark. It can be negative |
 
 [NOTES.md](NOTES.md) has what this assumes about the two systems.
 
@@ -65,8 +65,10 @@ Proved, of every conversion that finishes, starting from the scores as they were
   however much of their work is excused or awaiting a grade.
 - **Adjustments.** Excused work and work awaiting a grade get the amount above, rounded up to a
   hundredth, and a dropped score gets it to the nearest hundredth. Each is of the right kind, and no
-  other score has one. There's a correction only if the result would change without it, and it takes
-  nothing from a student who is passing.
+  other score has one.
+- **Corrections.** There's one only if the result would change without it, and it's no larger than it
+  has to be. It takes nothing from a student who is passing, and puts nobody ahead of a student whose
+  grade and uncorrected points are both at least as high.
 - **Earned points** are the score's own percentage of the assignment's points, to the nearest
   hundredth, and its cell has no adjustment mixed in. Work with no grade earns nothing.
 - **Point values** are whole, and the "Points possible" row adds up to exactly the total. An
@@ -82,7 +84,8 @@ Proved, of every conversion that finishes, starting from the scores as they were
 
 Only tested:
 - Reading the files, and that a conversion finishes and isn't refused for a `result` that agrees.
-- Which assignment or category gets a spare point, the size of a correction, and the percentages shown.
+- That work with no grade never leaves a student with fewer points than a zero for it would.
+- Which assignment or category gets a spare point, and the percentages shown.
 - Writing gradebook.csv's cells as CSV, and that each is under the right heading. The proofs stop at
   the text of those cells. For the other files and the summary, they stop before any text is made.
 - That the results are private and overwrite nothing. Saving all of the files or none is tested under

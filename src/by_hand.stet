@@ -105,7 +105,8 @@ fn corrections(conversion: Conversion) -> Text? {
   """
     Students at the pass mark
     Rounding alone would have changed these students' pass or fail, so "Adjustment:
-    keeps pass or fail" undoes it. Check it again whenever their scores change.
+    keeps pass or fail" takes them just back across the pass mark. Check it again
+    whenever their scores change.
 
     {listing(["id", "points", "name"], [:left, :right], rows)}
     """

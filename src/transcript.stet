@@ -93,19 +93,12 @@ pub fn pass_line(total: Total, pass_mark: PassMark) -> Points {
   Points.units((total * pass_mark.units).ceil_div(100))
 }
 
-// If `points` is on the other side of the pass mark from `grade`, returns what takes it back to
-// that grade. Stopping just over the line would show a clear pass or fail as a near thing.
+// If `points` is on the other side of the pass mark from `grade`, returns what takes it just back
+// across. Going any further would carry the student past others who did better, or worse.
 fn correction_for(grade: Fraction, points: Points, total: Total, pass_mark: PassMark) -> Points {
-  claim (100 * (points + result).units >= total * pass_mark.units) == grade_passes(grade, pass_mark)
-  claim (result == 0)
-    == ((100 * points.units >= total * pass_mark.units) == grade_passes(grade, pass_mark))
-  claim if grade_passes(grade, pass_mark) { result >= 0 }
-
-  passes = grade_passes(grade, pass_mark)
-  if passes == (points >= pass_line(total, pass_mark)) { return 0 }
-
-  restored = if passes { grade.ceil_of(100 * total) } else { grade.floor_of(100 * total) }
-  Points.units(restored) - points
+  line = pass_line(total, pass_mark)
+  kept = if grade_passes(grade, pass_mark) { max(points, line) } else { min(points, line - 0.01) }
+  kept - points
 }
 
 // The current gradebook leaves ungraded work out, which is the same as giving it the category's
@@ -183,6 +176,12 @@ pub fn convert(student: Student, plan: Plan, pass_mark: PassMark) -> Transcript 
   // There's a correction just when the result would change without one.
   claim (result.correction == 0)
     == keeps_result(units_in(result.sections), result.grade, plan.total, pass_mark)
+
+  // It's no larger than it has to be: a hundredth less wouldn't keep the result.
+  claim if result.correction != 0 {
+    one_less = result.total_units() - result.correction.units.sign()
+    not keeps_result(one_less, result.grade, plan.total, pass_mark)
+  }
 
   claim every i, section in plan.sections {
     is_fair(

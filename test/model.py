@@ -202,7 +202,7 @@ def check_student(categories, marks, worth, row, standing, listed, total, pass_m
     correction = Fraction(row["Adjustment: keeps pass or fail"])
     if correction:
         assert result((added_up - correction) / total) != before
-        assert added_up == (rounded_up if before == "pass" else rounded_down)(grade * total)
+        assert added_up == rounded_up(pass_mark * total) - (0 if before == "pass" else Fraction(1, 100))
         seen["raised" if correction > 0 else "lowered"] += 1
 
 
