@@ -138,6 +138,31 @@ test "results are kept when attendance outgrows its 5%" with scenarios {
   })
 }
 
+// The category's weight is unchanged, so the table of weights shows nothing amiss.
+test "a fall that's due to the one-point minimum is pointed out, and isn't just called rounding"
+    with scenarios {
+  drills = List.filled_by(20, drill => "D{drill}")
+  with_example(() => {
+    write_file("old/categories.csv", "category,weight,drop\nWork,100,\n")
+    write_file(
+      "old/assignments.csv",
+      "assignment,category,out of\nApp,Work,480\n"
+        + drills.map(drill => "{drill},Work,1\n").join(""),
+    )
+    write_file("old/scores.csv", "id,name,App,{drills.join(",")}\n1,Amal,480{",0".repeat(20)}\n")
+    printed = run_command(usual).stdout
+    expect lines_of("standings.csv")[1]
+      == "1,Amal,96.00,pass,80.00,pass,80.00,pass,80.00,0.00,80.00,no,"
+        + "the one-point minimum and rounding (-16.00)"
+    expect printed.contains(
+      "Check: the one-point minimum takes 20 assignments from 4.00% of the grade to 20.00%. "
+        + "A --total of 500 or more avoids that.\n"
+    )
+
+    expect not run_command("old --total 500 --pass 60 --out other").stdout.contains("Check:")
+  })
+}
+
 test "likely typing mistakes are pointed out" with scenarios {
   with_example(() => {
     write_file("old/categories.csv", categories.replace("20%", "2%"))
