@@ -140,18 +140,46 @@ def read(path):
         return list(csv.DictReader(file))
 
 
-def check_why(why, row, difference):
-    """The amounts add up to `difference`, and each but rounding undoes an adjustment."""
+def check_minimum(printed, worth, total):
+    """The points are near the weights, or the summary warns. Returns what "why" has to blame."""
+    whole = sum(category.weight for category in {a.category for a in worth})
+    possible = Counter()
+    for a in worth:
+        possible[a.category] += a.out_of
+    shares = {a: a.category.weight / whole * a.out_of / possible[a.category] for a in worth}
+    raised = [a for a in worth if 0 < shares[a] * total < 1]
+
+    warning = re.search(r"minimum takes (\d+) \w+ from (.+)% of the grade to (.+)%\. (.+)", printed)
+    if not warning:
+        assert all(abs(worth[a] - shares[a] * total) < 2 for a in worth)
+        assert not raised
+        seen["near the weights"] += 1
+        return "rounding"
+
+    assert [Fraction(number) for number in warning.groups()[:3]] == [
+        len(raised),
+        rounded_down(100 * sum(shares[a] for a in raised)),
+        rounded_down(Fraction(100 * sum(worth[a] for a in raised), total)),
+    ]
+    enough = max(math.ceil(1 / shares[a]) for a in raised)
+    assert warning[4] == (f"A --total of {enough} or more avoids that." if enough <= 1_000_000
+                          else "No --total is large enough to avoid that.")
+    seen["a larger total helps" if enough <= 1_000_000 else "no total helps"] += 1
+    return "the one-point minimum and rounding"
+
+
+def check_why(why, row, difference, leftover):
+    """The amounts add up to `difference`, and each but `leftover`'s undoes an adjustment."""
     parts = [re.fullmatch(r"(.+) \((.+)\)", part) for part in why.split("; ") if part]
     amounts = [(part[1], Fraction(part[2])) for part in parts]
     assert sum(amount for _, amount in amounts) == difference
 
     undone = [(cause, -Fraction(row["Adjustment: " + label])) for label, cause in CAUSES.items()]
-    assert [each for each in amounts if each[0] != "rounding"] == [each for each in undone if each[1]]
+    assert [each for each in amounts if each[0] != leftover] == [each for each in undone if each[1]]
     seen["several causes"] += len(amounts) > 2
 
 
-def check_student(categories, marks, worth, row, standing, listed, total, pass_mark):
+def check_student(categories, marks, worth, row, standing, listed, total, pass_mark, leftover):
     averages, dropped, grade = old_standing(categories, marks)
     added_up = sum(Fraction(cell) for cell in list(row.values())[2:] if cell)
     earned = sum(Fraction(row[a.name] or 0) for a in marks)
@@ -197,7 +225,7 @@ def check_student(categories, marks, worth, row, standing, listed, total, pass_m
         assert result(added_up / total) == before
         assert 0 <= 100 * grade - Fraction(standing["before %"]) < Fraction(1, 100)
         assert Fraction(standing["after %"]) == rounded_down(100 * added_up / total)
-        check_why(standing["why (in points)"], row, earned - nearest(grade * total))
+        check_why(standing["why (in points)"], row, earned - nearest(grade * total), leftover)
 
     correction = Fraction(row["Adjustment: keeps pass or fail"])
     if correction:
@@ -268,11 +296,12 @@ def check_course(folder, categories, assignments, students, total, pass_mark):
     for item in adjustments:
         listed[item["id"]].append(item)
 
+    leftover = check_minimum(printed, worth, total)
     standings = read(out / "standings.csv")
     assert len(rows) == len(standings) == len(students)
     for i, (marks, row, standing) in enumerate(zip(students, rows, standings)):
         assert (row["id"], row["name"], standing["id"]) == (str(i), f"طالب, {i}", str(i))
-        check_student(categories, marks, worth, row, standing, listed[str(i)], total, pass_mark)
+        check_student(categories, marks, worth, row, standing, listed[str(i)], total, pass_mark, leftover)
 
     check_summary(printed, standings)
     check_policies((out / "by-hand.txt").read_text("utf-8"), adjustments, standings, total, pass_mark)
@@ -289,5 +318,6 @@ for seed in range(200):
 
 sixty = Fraction(60, 100)
 check_course(Path("large"), *draw_course(random.Random(0), 20, 20, 1000, sixty), 1_000_000, sixty)
-for case in ["raised", "lowered", "no grade", "held at a minimum", "dropped", "several causes"]:
+for case in ["raised", "lowered", "no grade", "held at a minimum", "dropped", "several causes",
+             "near the weights", "a larger total helps", "no total helps"]:
     assert seen[case] >= 20, (case, seen)
