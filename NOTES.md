@@ -15,10 +15,12 @@
    mark and reported as "no grade", and teachers are told that it isn't a pass. Each credit is rounded
    up, so a pass mark such as 59.5 can leave them above it, by under 0.01 points an assignment.
 5. **Which file formats do the two systems use?** SPEC.md names none, so both sides are plain CSV.
-6. **Should a total be refused if the one-point minimum bends the weights?** It isn't. At a total of
-   100, twelve attendance marks turn a 5% category into 12%. Everyone keeps their pass or fail, but a
-   percentage can move by 7 points, which "why" calls rounding. The summary shows both weights, and a
-   total of 240 avoids it.
+6. **Should a total be refused if the one-point minimum bends the weights?** It only gets a warning,
+   which names the total that avoids it. At a total of 100, forty attendance marks turn a 5% category
+   into 40%. Everyone keeps their pass or fail, but a student on 95% can end up with 60 points.
+7. **Should everyone keep their percentage too?** SPEC.md only promises the pass or fail, so a student
+   is corrected just to the pass line, or to a hundredth under it. Restoring the percentage would take
+   an adjustment for nearly everyone, or else those who got one would overtake those who didn't.
 
 ## Rules that must always hold
 1. Nobody who is passing fails because of the move, and nobody who is failing passes.
@@ -34,6 +36,8 @@
   the larger assignment is dropped. Excused and awaiting work doesn't use up a drop.
 - Points are shared among the categories first, and then within each. Spare points go to the largest
   remainders, and then to whatever is listed first, so equal quizzes can differ by a point.
+- If any assignment's exact share of the total is under a point, "why" gives one amount for "the
+  one-point minimum and rounding", for every student.
 - Weights that don't add up to 100 are taken as proportions, with a warning.
 - A category with no weight is worth 0 points. One with no assignments is refused.
 - A score above full marks is kept as extra credit, with a warning.

@@ -13,6 +13,9 @@ It prints whose standing would change without the adjustments, and why:
     003  pass 74.80%  fail 53.74%  pass 74.82%  ليلى ناصر: excused work would count as zero (-21.08); rounding (+0.02)
     005  pass 60.00%  fail 59.91%  pass 60.00%  Rana Saleh: rounding (-0.09)
 
+Every assignment that counts is worth at least a point. If that inflates small ones, it says by how
+much, and which `--total` would avoid it.
+
 It exits with 1 for a mistake in the gradebook or a total that's too small, 2 for a wrong option or a
 file that can't be read, and 3 if the results can't be saved.
 
@@ -47,7 +50,7 @@ gradebook rounds 59.5% up to 60%, use `--pass 59.5`.
 |-|-|
 | excused work, awaiting a grade | The assignment's points times the student's average in its category, or else their course grade, or else the pass mark |
 | dropped score | What raises that score to the student's average in its category |
-| keeps pass or fail | Only if rounding would change the result: the least that takes the student back across the pass mark. It can be negative |
+| keeps pass or fail | Only if the new point values would change the result: the least that takes the student back across the pass mark. It can be negative |
 
 [NOTES.md](NOTES.md) has what this assumes about the two systems.
 
@@ -86,6 +89,7 @@ Only tested:
 - Reading the files, and that a conversion finishes and isn't refused for a `result` that agrees.
 - That work with no grade never leaves a student with fewer points than a zero for it would.
 - Which assignment or category gets a spare point, and the percentages shown.
+- The warning about the one-point minimum, and the causes that "why" names.
 - Writing gradebook.csv's cells as CSV, and that each is under the right heading. The proofs stop at
   the text of those cells. For the other files and the summary, they stop before any text is made.
 - That the results are private and overwrite nothing. Saving all of the files or none is tested under

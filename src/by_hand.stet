@@ -104,9 +104,9 @@ fn corrections(conversion: Conversion) -> Text? {
     corrected.map(each => [each.student.id, standing.signed(each.correction), each.student.name])
   """
     Students at the pass mark
-    Rounding alone would have changed these students' pass or fail, so "Adjustment:
-    keeps pass or fail" takes them just back across the pass mark. Check it again
-    whenever their scores change.
+    The new point values would have changed these students' pass or fail, so
+    "Adjustment: keeps pass or fail" takes them just back across the pass mark.
+    Check it again whenever their scores change.
 
     {listing(["id", "points", "name"], [:left, :right], rows)}
     """

@@ -2,11 +2,13 @@
 import ./course { Course }
 import ./fraction { Fraction }
 import ./lines { Points }
+import ./minimum { Raised }
 import ./plan { Plan, Total }
 import ./transcript { PassMark, Transcript }
 
 pub type Conversion {
   pub readonly plan: Plan,
+  pub readonly raised: Raised?,
   pub readonly pass_mark: PassMark,
   pub readonly transcripts: List<Transcript>,
 }
@@ -55,7 +57,7 @@ pub fn convert(course: Course, total: Total, pass_mark: PassMark) -> Conversion 
   chosen = plan.make(course.categories, total)
   transcripts = course.students.map(student => transcript.convert(student, chosen, pass_mark))
   for each in transcripts { check_listed_result(each, pass_mark) }
-  Conversion { plan: chosen, pass_mark, transcripts }
+  Conversion { plan: chosen, raised: minimum.raised_in(chosen), pass_mark, transcripts }
 }
 
 pub fn Conversion.pass_line(self) -> Points { transcript.pass_line(@plan.total, @pass_mark) }

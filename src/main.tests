@@ -81,7 +81,7 @@ test "each adjustment is listed with its label and its reason" with scenarios {
       "004,Yusuf Idris,awaiting a grade,Final app,26.40,"
         + "held until it's graded at 80.00% of 33 points: the student's average in this category",
       "005,Rana Saleh,keeps pass or fail,,0.09,"
-        + "rounding would have turned a pass into a fail: this is the least that prevents it",
+        + "the new point values would have turned a pass into a fail: this is the least that prevents it",
       "006,Samir Awad,dropped score,Quiz 3,2.10,"
         + "raised to 35.00% of 6 points: the student's average in this category",
     ]
@@ -126,14 +126,16 @@ test "results are kept when attendance outgrows its 5%" with scenarios {
     )
     expect run_command(usual).stdout.contains("     5.00%  12.00%      12  Attendance\n")
     expect lines_of("standings.csv")[1..] == [
-      "1,Absent,61.75,pass,57.20,fail,60.00,pass,57.20,2.80,60.00,yes,rounding (-4.55)",
-      "2,Present,58.20,fail,61.28,pass,59.99,fail,61.28,-1.29,59.99,yes,rounding (+3.08)",
+      "1,Absent,61.75,pass,57.20,fail,60.00,pass,57.20,2.80,60.00,yes,"
+        + "the one-point minimum and rounding (-4.55)",
+      "2,Present,58.20,fail,61.28,pass,59.99,fail,61.28,-1.29,59.99,yes,"
+        + "the one-point minimum and rounding (+3.08)",
     ]
     expect lines_of("adjustments.csv")[1..] == [
       "1,Absent,keeps pass or fail,,2.80,"
-        + "rounding would have turned a pass into a fail: this is the least that prevents it",
+        + "the new point values would have turned a pass into a fail: this is the least that prevents it",
       "2,Present,keeps pass or fail,,-1.29,"
-        + "rounding would have turned a fail into a pass: this is the least that prevents it",
+        + "the new point values would have turned a fail into a pass: this is the least that prevents it",
     ]
   })
 }

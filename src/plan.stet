@@ -1,8 +1,10 @@
 // Chooses what each assignment is worth on the new platform.
 import ./apportion { Part }
-import ./course { Category }
+import ./course { Category, Number }
 
-pub type Total = Int where 1 <= it <= 1_000_000
+pub const max_total = 1_000_000
+
+pub type Total = Int where 1 <= it <= max_total
 
 // `points[i]` is the worth of `category.assignments[i]`.
 pub data Section { category: Category, points: List<Int> }
@@ -45,6 +47,8 @@ pub spec fn Section.follows_out_ofs(self) -> Bool {
 }
 
 pub fn Plan.categories(self) -> List<Category> { @sections.map(section => section.category) }
+
+pub fn Plan.whole_weight(self) -> Number { @sections.sum(section => section.category.weight) }
 
 pub data TotalTooSmall { needed: Int }
 

@@ -2,7 +2,6 @@
 import ./conversion { Conversion }
 import ./fraction { Fraction }
 import ./lines { Kind, Points }
-import ./plan { Total }
 import ./transcript { PassMark, Transcript }
 
 pub type Percent = Decimal(2)
@@ -66,9 +65,9 @@ table cause(kind: Kind) -> Str {
 data Difference { cause: Text, points: Points }
 
 // Lists what separates the student's earned points from their current grade.
-fn differences(student: Transcript, grade: Fraction, total: Total) -> List<Difference> {
+fn differences(conversion: Conversion, student: Transcript, grade: Fraction) -> List<Difference> {
   claim result.sum(each => each.points.units)
-    == student.earned_units() - grade.nearest_of(100 * total)
+    == student.earned_units() - grade.nearest_of(100 * conversion.plan.total)
 
   var found = List<Difference>()
   for at, kind in Kind.all {
@@ -82,10 +81,16 @@ fn differences(student: Transcript, grade: Fraction, total: Total) -> List<Diffe
   }
 
   proof transcript.total_by_labels(student)
-  exact = Points.units(grade.nearest_of(100 * total))
+  exact = Points.units(grade.nearest_of(100 * conversion.plan.total))
   rounding = student.total() - student.correction - exact
   if rounding != 0 or student.correction != 0 {
-    found.push(Difference { cause: "rounding", points: rounding })
+    words = if conversion.raised is none {
+      "rounding"
+    } else {
+      "the one-point minimum and rounding"
+    }
+
+    found.push(Difference { cause: words, points: rounding })
   }
 
   found
@@ -93,7 +98,7 @@ fn differences(student: Transcript, grade: Fraction, total: Total) -> List<Diffe
 
 pub fn why(conversion: Conversion, student: Transcript) -> Text {
   grade = student.grade else return "nothing is graded yet, so the total is held at the pass mark"
-  differences(student, grade, conversion.plan.total)
+  differences(conversion, student, grade)
     .map(each => "{each.cause} ({signed(each.points)})")
     .join("; ")
 }

@@ -1,6 +1,6 @@
 // Writes what the command prints: how well the points fit, and whose standing would change.
 import ./conversion { Conversion }
-import ./course { Number }
+import ./course
 import ./fraction { Fraction }
 import ./plan { Plan }
 import ./prose { listing }
@@ -10,14 +10,16 @@ pub fn of(conversion: Conversion) -> Text {
   students = conversion.transcripts.size.with_noun("student", "students")
   opening = "Moved {students} to a course of {conversion.plan.total} points, "
     + "of which {conversion.pass_line()} pass."
-  warnings = [odd_weights(conversion.plan), extra_credit(conversion)].filter_map(each => each)
+  warnings = [
+    bent_weights(conversion),
+    odd_weights(conversion.plan),
+    extra_credit(conversion),
+  ].filter_map(each => each)
   prose.paragraphs([opening, weights(conversion.plan), changes(conversion)] + warnings)
 }
 
-fn whole_weight(plan: Plan) -> Number { plan.sections.sum(section => section.category.weight) }
-
 fn weights(plan: Plan) -> Text {
-  whole = whole_weight(plan)
+  whole = plan.whole_weight()
   rows: List<List<Text>> = plan.sections.map(section => [
     "{percent_of(Fraction(section.category.weight.units, whole.units))}%",
     "{percent_of(Fraction(section.points.sum(), plan.total))}%",
@@ -66,9 +68,22 @@ fn in_words(stage: Standing) -> Text {
   "{stage.outcome.label} {percent}%"
 }
 
+fn bent_weights(conversion: Conversion) -> Text? {
+  raised = try conversion.raised
+  assignments = raised.count.with_noun("assignment", "assignments")
+  before = percent_of(raised.share)
+  after = percent_of(Fraction(raised.points, conversion.plan.total))
+  advice = match raised.enough {
+    some(total) => "A --total of {total} or more avoids that."
+    none => "No --total is large enough to avoid that."
+  }
+
+  "Check: the one-point minimum takes {assignments} from {before}% of the grade to {after}%. {advice}"
+}
+
 // This and the next are allowed, but are as likely to be typing mistakes.
 fn odd_weights(plan: Plan) -> Text? {
-  whole = whole_weight(plan)
+  whole = plan.whole_weight()
   if whole == 100 { return none }
   "Check: the weights add up to {course.plain(whole)}, not 100, so they were taken as proportions."
 }

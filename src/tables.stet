@@ -200,5 +200,5 @@ fn reason(line: Line, adjustment: Adjustment) -> Text {
 
 fn correction_reason(transcript: Transcript) -> Text {
   change = if transcript.correction > 0 { "a pass into a fail" } else { "a fail into a pass" }
-  "rounding would have turned {change}: this is the least that prevents it"
+  "the new point values would have turned {change}: this is the least that prevents it"
 }
