@@ -38,3 +38,15 @@ test "students who need a teacher's attention are named" {
   expect titles(held)[4..] == ["5. Students with no grade yet"]
   expect held.ends_with("    1   Amal\n")
 }
+
+// As marked, the average is 12 of 20, which passes. In the new points it's 3.8 of 7, which fails.
+test "a teacher is told how to get the same adjustments again" {
+  text = policies_for(0, [:score(2), :score(10), :awaiting]).words().list().join(" ")
+  expect text.contains("A3 1 1.80 Amal")
+  expect text.contains(
+    "their scores as they were marked, divided by the sum of what those were out of"
+  )
+  expect text.contains("weight category 100 C1")
+  expect text.contains("If they have no grade either, use the pass mark, 60.00%")
+  expect text.contains("takes the total to 6.00 for a pass, or 5.99 for a fail")
+}
