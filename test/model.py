@@ -270,6 +270,20 @@ def check_policies(policies, adjustments, standings, total, pass_mark):
         == [[each["id"], each["name"]] for each in standings if each["before"] == "no grade"]
 
 
+def check_teacher_can_grade(policies, categories, total, pass_mark):
+    """The policies give every figure that the adjustments came from, other than the scores."""
+    weights = table_after(policies.partition("3. Work awaiting")[0], "2. Weights")
+    assert [(Fraction(weight), name) for weight, name in weights] == [(c.weight, c.name) for c in categories]
+    assert table_after(policies, "Dropped scores") == [[str(c.drops), c.name] for c in categories if c.drops]
+
+    words = " ".join(policies.split())
+    assert Fraction(re.search(r"use the pass mark, (\S+)%", words)[1]) == 100 * pass_mark
+    if "Students at the pass mark" in words:
+        targets = re.search(r"to (\S+) for a pass, or (\S+) for a fail", words).groups()
+        line = rounded_up(pass_mark * total)
+        assert [Fraction(target) for target in targets] == [line, line - Fraction(1, 100)]
+
+
 def check_course(folder, categories, assignments, students, total, pass_mark):
     folder.mkdir()
     write(folder / "categories.csv", [["category", "weight", "drop"], *categories])
@@ -304,7 +318,9 @@ def check_course(folder, categories, assignments, students, total, pass_mark):
         check_student(categories, marks, worth, row, standing, listed[str(i)], total, pass_mark, leftover)
 
     check_summary(printed, standings)
-    check_policies((out / "by-hand.txt").read_text("utf-8"), adjustments, standings, total, pass_mark)
+    policies = (out / "by-hand.txt").read_text("utf-8")
+    check_policies(policies, adjustments, standings, total, pass_mark)
+    check_teacher_can_grade(policies, categories, total, pass_mark)
 
 
 for seed in range(200):
