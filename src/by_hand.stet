@@ -1,12 +1,13 @@
 // Writes the policies that the old gradebook applied by itself, and that teachers now have to.
 import ./conversion { Conversion }
+import ./course
 import ./prose { listing }
 import ./standing
 
 pub fn policies(conversion: Conversion) -> Text {
   sections = [
     passing(conversion),
-    weights(),
+    weights(conversion),
     awaiting(conversion),
     excused(),
     drops(conversion),
@@ -14,22 +15,27 @@ pub fn policies(conversion: Conversion) -> Text {
     ungraded(conversion),
   ]
 
-  var parts: List<Text> = [introduction]
+  var parts: List<Text> = [introduction(conversion)]
   for index, section in sections.filter_map(each => each) { parts.push("{index + 1}. {section}") }
   prose.paragraphs(parts)
 }
 
-const introduction = """
-  POLICIES TO APPLY BY HAND
-
-  The platform only adds up points, so the adjustments are right for today's
-  scores and won't update themselves. To have them worked out again, keep the
-  old gradebook's three files up to date and run to-points into a new folder.
-
-  Below, a student's "average" in a category is their points earned divided by
-  the points possible, on graded work that isn't dropped. If they have no such
-  work there, use the mean of their other averages, weighted as the categories are.
+fn introduction(conversion: Conversion) -> Text {
   """
+    POLICIES TO APPLY BY HAND
+
+    The platform only adds up points, so the adjustments are right for today's
+    scores and won't update themselves. To have them worked out again, keep the
+    old gradebook's three files up to date and run to-points into a new folder.
+
+    Below, a student's "average" in a category is the sum of their scores as they
+    were marked, divided by the sum of what those were out of, on graded work that
+    isn't dropped. Keep a record of those scores, since the platform's points can
+    give another answer. Their "grade" is the weighted mean of the averages that
+    they have, and stands in for any that they don't. If they have no grade either,
+    use the pass mark, {conversion.pass_mark}%, but don't record that as a pass.
+    """
+}
 
 fn passing(conversion: Conversion) -> Text? {
   """
@@ -39,12 +45,17 @@ fn passing(conversion: Conversion) -> Text? {
     """
 }
 
-fn weights() -> Text? {
+fn weights(conversion: Conversion) -> Text? {
+  rows: List<List<Text>> =
+    conversion.plan.categories().map(category => [course.plain(category.weight), category.name])
   """
     Weights
     The weights now live in the point values, which are in points.csv. Enter a new
     score as score / "was out of" x points. To add or remove an assignment, move
     points within its category, so that the category's sum stays the same.
+    For a student's grade, still use the weights themselves:
+
+    {listing(["weight", "category"], [:right], rows)}
     """
 }
 
@@ -100,13 +111,16 @@ fn corrections(conversion: Conversion) -> Text? {
   corrected = conversion.transcripts.filter(each => each.correction != 0)
   if corrected.is_empty() { return none }
 
+  line = conversion.pass_line()
   rows: List<List<Text>> =
     corrected.map(each => [each.student.id, standing.signed(each.correction), each.student.name])
   """
     Students at the pass mark
     The new point values would have changed these students' pass or fail, so
     "Adjustment: keeps pass or fail" takes them just back across the pass mark.
-    Check it again whenever their scores change.
+    Whenever their scores change, set it to 0. Then, if their total and their grade
+    give different results, the grade decides: enter what takes the total
+    to {line} for a pass, or {line - 0.01} for a fail.
 
     {listing(["id", "points", "name"], [:left, :right], rows)}
     """
