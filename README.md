@@ -68,7 +68,7 @@ Proved, of every conversion that finishes, starting from the scores as they were
   however much of their work is excused or awaiting a grade.
 - **Adjustments.** Excused work and work awaiting a grade get the amount above, rounded up to a
   hundredth, and a dropped score gets it to the nearest hundredth. Each is of the right kind, and no
-  other score has one.
+  other score has one. In gradebook.csv, each kind's sum has a cell of its own.
 - **Corrections.** There's one only if the result would change without it, and it's no larger than it
   has to be. It takes nothing from a student who is passing, and puts nobody ahead of a student whose
   grade and uncorrected points are both at least as high.

@@ -21,6 +21,14 @@ pub fn gradebook(conversion: Conversion) -> Text { as_csv(gradebook_rows(convers
 // What the platform makes of these cells, in hundredths of a point. An empty one adds nothing.
 spec fn added_up(cells: [Text]) -> Int { cells.sum(cell => Points.read(cell)?.units else 0) }
 
+// No adjustment is mixed into a score, or into an adjustment of another kind.
+spec fn shows_each_amount(cells: [Text], transcript: Transcript) -> Bool {
+  cells.map(cell => Points.read(cell))
+    == transcript.sections.flat_map(section => section.map(line => line.earned))
+      + Kind.all.map(kind => some(transcript.adjusted(kind)))
+      + [some(transcript.correction)]
+}
+
 // This has no subtotals, so that a platform that adds up a row gets the student's total.
 fn gradebook_rows(conversion: Conversion) -> List<List<Text>> {
   claim result.size == 2 + conversion.transcripts.size
@@ -36,6 +44,8 @@ fn gradebook_rows(conversion: Conversion) -> List<List<Text>> {
       and added_up(row[2..]) == each.total_units()
       and keeps_result(added_up(row[2..]), each.grade, conversion.plan.total, conversion.pass_mark)
   }
+
+  claim every i, each in conversion.transcripts { shows_each_amount(result[2 + i][2..], each) }
 
   labels = Kind.all.map(kind => kind.label) + [correction_label]
   var header: List<Text> = ["id", "name"]
@@ -62,6 +72,7 @@ fn possible_row(plan: Plan, adjustment_count: Size) -> List<Text> {
 fn gradebook_row(transcript: Transcript) -> List<Text> {
   claim result.size >= 2 and result[0] == transcript.student.id
   claim added_up(result[2..]) == transcript.total_units()
+  claim shows_each_amount(result[2..], transcript)
 
   cells = earned_cells(transcript) + adjustment_cells(transcript)
   prove added_up(cells) == transcript.total_units() by { total_by_labels(transcript) }
