@@ -14,13 +14,19 @@
    has to show some number, and zero would count their work against them. They're held at the pass
    mark and reported as "no grade", and teachers are told that it isn't a pass. Each credit is rounded
    up, so a pass mark such as 59.5 can leave them above it, by under 0.01 points an assignment.
+   The platform itself will show them as passing. If the old gradebook lists a `result` for such a
+   student, the run is refused until that cell is blanked, or their work is marked `missing`.
 5. **Which file formats do the two systems use?** SPEC.md names none, so both sides are plain CSV.
+   gradebook.csv is made safe for a spreadsheet, so an id such as @amal becomes '@amal, which a platform
+   that imports it wouldn't match. The alternative is exact cells, which a spreadsheet might run.
 6. **Should a total be refused if the one-point minimum bends the weights?** It only gets a warning,
    which names the total that avoids it. At a total of 100, forty attendance marks turn a 5% category
    into 40%. Everyone keeps their pass or fail, but a student on 95% can end up with 60 points.
 7. **Should everyone keep their percentage too?** SPEC.md only promises the pass or fail, so a student
    is corrected just to the pass line, or to a hundredth under it. Restoring the percentage would take
    an adjustment for nearly everyone, or else those who got one would overtake those who didn't.
+8. **Should a pass mark of 1% or less be refused?** It isn't. Weights may be written as 0.2 and 0.8,
+   but `--pass 0.6` means 0.6%, and passes nearly everyone. Only a `result` column would catch that.
 
 ## Rules that must always hold
 1. Nobody who is passing fails because of the move, and nobody who is failing passes.
@@ -49,6 +55,6 @@
 - A column of scores.csv that isn't a listed assignment is refused. Other columns in the other two
   files are ignored. An assignment can't be named id, name or result, or begin with "Adjustment:".
 - The new gradebook groups the assignments by category.
-- The tables begin with a byte-order mark, for Excel. A name or an id that a spreadsheet would run as
-  a formula gets a ' in front.
+- The tables begin with a byte-order mark, for Excel. A name, an id or a heading that a spreadsheet
+  would run as a formula gets a ' in front.
 - Only the user who ran the command can read the results, since they're personal.

@@ -17,7 +17,8 @@ Every assignment that counts is worth at least a point. If that inflates small o
 much, and which `--total` would avoid it.
 
 It exits with 1 for a mistake in the gradebook or a total that's too small, 2 for a wrong option or a
-file that can't be read, and 3 if the results can't be saved.
+file that can't be read, and 3 if the results can't be saved. If only the summary can't be printed,
+the results are saved, and it exits with 101, or 141 for a closed pipe.
 
 ## What it reads
 A folder with three files, each saved as "CSV UTF-8". [example/](example) has a small course.
@@ -36,7 +37,7 @@ works each grade out again from the scores, and stops if it gets another result.
 gradebook rounds 59.5% up to 60%, use `--pass 59.5`.
 
 ## What it writes
-`--out` names a new or empty folder.
+`--out` names a new or empty folder, other than `.`, inside one that exists.
 
 | File | Holds |
 |-|-|
