@@ -100,4 +100,5 @@ test/model.py works out the grades, the point values and the adjustments separat
 fractions, for 200 random courses with various pass marks and a large one. It checks the written files
 and the summary against those.
 
-10,000 students with 200 assignments each take about 2 seconds and 1 GB of memory.
+10,000 students with 200 assignments each take about 2 seconds and 1 GB of memory, or twice that if
+nearly all of the work is awaiting a grade.
