@@ -1,31 +1,7 @@
 # Notes
 
 ## Open questions
-1. **Does the platform count an empty cell as zero?** "Simply adds up points" is taken at its word: a
-   student's standing is all their points out of the whole course total. So work with no grade,
-   even work that isn't set yet, gets a placeholder. A platform that left empty cells out of the
-   total would count those twice.
-2. **Is this how the current gradebook grades?** A category is the points scored out of the points
-   possible. The lowest percentages are dropped. A category with nothing graded is left out, and the
-   others share its weight. The grade isn't rounded, so 59.999% fails at 60%.
-3. **May a failing student be rounded up to a pass?** SPEC.md says that no pass *or fail* changes, so
-   no. That takes a negative adjustment, which the platform is assumed to accept.
-4. **What about a student with nothing graded?** They have no pass or fail to keep, but the platform
-   has to show some number, and zero would count their work against them. They're held at the pass
-   mark and reported as "no grade", and teachers are told that it isn't a pass. Each credit is rounded
-   up, so a pass mark such as 59.5 can leave them above it, by under 0.01 points an assignment.
-   The platform itself will show them as passing. If the old gradebook lists a `result` for such a
-   student, the run is refused until that cell is blanked, or their work is marked `missing`.
-5. **Which file formats do the two systems use?** SPEC.md names none, so both sides are plain CSV.
-   gradebook.csv is made safe for a spreadsheet, so an id such as @amal becomes '@amal, which a platform
-   that imports it wouldn't match. The alternative is exact cells, which a spreadsheet might run.
-6. **Should a total be refused if the one-point minimum bends the weights?** It only gets a warning,
-   which names the total that avoids it. At a total of 100, forty attendance marks turn a 5% category
-   into 40%. Everyone keeps their pass or fail, but a student on 95% can end up with 60 points.
-7. **Should everyone keep their percentage too?** SPEC.md only promises the pass or fail, so a student
-   is corrected just to the pass line, or to a hundredth under it. Restoring the percentage would take
-   an adjustment for nearly everyone, or else those who got one would overtake those who didn't.
-8. **Should a pass mark of 1% or less be refused?** It isn't. Weights may be written as 0.2 and 0.8,
+1. **Should a pass mark of 1% or less be refused?** It isn't. Weights may be written as 0.2 and 0.8,
    but `--pass 0.6` means 0.6%, and passes nearly everyone. Only a `result` column would catch that.
 
 ## Rules that must always hold
@@ -38,6 +14,19 @@
 6. No existing file is overwritten, and a run writes all of its files or none.
 
 ## Other rules
+- The current gradebook grades a category as the points scored out of the points possible, after
+  dropping the lowest percentages. A category with nothing graded is left out, and the others share its
+  weight. The grade isn't rounded, so 59.999% fails at 60%.
+- The platform counts an empty cell as zero: a student's standing is all their points out of the whole
+  course total. So work with no grade, even work that isn't set yet, gets a placeholder.
+- The platform accepts a negative adjustment, so a failing student is never rounded up to a pass.
+- Only the pass or fail is kept, and not the percentage. A student is corrected just to the pass line,
+  or to a hundredth under it.
+- A student with nothing graded is held at the pass mark and reported as "no grade". The platform shows
+  them as passing, and teachers are told that it isn't a pass. Each credit is rounded up, so a pass
+  mark such as 59.5 can leave them above it, by under 0.01 points an assignment.
+- A total at which the one-point minimum bends the weights gets a warning, and isn't refused.
+- Both the files that are read and the tables that are written are plain CSV.
 - A category always keeps one of a student's scores, however many it drops. Of two equal percentages,
   the larger assignment is dropped. Excused and awaiting work doesn't use up a drop.
 - Points are shared among the categories first, and then within each. Spare points go to the largest
