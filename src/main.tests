@@ -20,6 +20,16 @@ fn with_example(scene: fn()) {
   scenarios.run(main, autostart: false, files: files, scene)
 }
 
+// Replaces the example with a quiz out of 10, worth 20%, and an exam out of 100, worth 80%.
+fn with_quiz_and_exam(sheet_of_scores: Str, scene: fn()) {
+  with_example(() => {
+    write_file("old/categories.csv", "category,weight,drop\nQuizzes,20,0\nFinal,80,0\n")
+    write_file("old/assignments.csv", "assignment,category,out of\nQ1,Quizzes,10\nExam,Final,100\n")
+    write_file("old/scores.csv", sheet_of_scores)
+    scene()
+  })
+}
+
 // Returns a table's rows without the quotes that the writer may choose to add.
 fn lines_of(name: Str) -> List<Text> {
   text = read_file("new/{name}") else panic("{name} wasn't written")
@@ -231,6 +241,43 @@ test "a mistake is reported, and nothing is written" with scenarios {
     }
 
     expect read_file("new/gradebook.csv") is none
+  })
+}
+
+const three_students = "id,name,Q1,Exam\na,Amal,9,90\nb,Omar,2,20\nc,Rana,EX,70\n"
+
+test "a pass mark that could be a fraction is refused, with both readings" with scenarios {
+  (typed, readings) = each(("0.6", "60% or 0.6%"), ("1", "100% or 1%"))
+  with_quiz_and_exam(three_students, () => {
+    expect run_command("old --total 100 --pass {typed} --out new") == CommandResult {
+      exit_code: 2,
+      stderr: "to-points: --pass {typed} could mean {readings}, so write it with a %\n",
+    }
+
+    expect read_file("new/gradebook.csv") is none
+  })
+}
+
+test "a pass mark may end in a percent sign" with scenarios {
+  with_quiz_and_exam(three_students, () => {
+    expect run_command("old --total 100 --pass {each("60", "60%")} --out new") == CommandResult {
+      exit_code: 0,
+      stdout: """
+        Moved 3 students to a course of 100 points, of which 60.00 pass.
+
+            weight     now  points  category
+            20.00%  20.00%      20  Quizzes
+            80.00%  80.00%      80  Final
+
+        Without adjustments, the standing of 1 student would change. With them, nobody's does.
+
+            id  before       unadjusted   after        why (in points)
+            c   pass 70.00%  fail 56.00%  pass 70.00%  Rana: excused work would count as zero (-14.00)
+
+        Saved in new. Teachers should read by-hand.txt there.
+
+        """,
+    }
   })
 }
 
