@@ -3,6 +3,7 @@ import csv
 import server/scenarios {
   CommandResult, check_all_or_nothing, read_file, run_command, start_command, write_file,
 }
+import ./course { Number }
 
 const categories: Str = embed "../example/categories.csv"
 const assignments: Str = embed "../example/assignments.csv"
@@ -278,6 +279,27 @@ test "a pass mark may end in a percent sign" with scenarios {
 
         """,
     }
+  })
+}
+
+// Of 100 points, the fewest that pass are the percentage that the command understood.
+fn pass_mark_used(typed: Str) -> Text? {
+  ran = run_command("old --total 100 --pass {typed} --out new")
+  expect ran.exit_code == if read_file("new/gradebook.csv") is none { 2 } else { 0 }
+  (try ran.stdout.cut_text("of which ").1).cut(' ').0
+}
+
+test "however a pass mark is written, it's used as it was meant or else refused" (drawn: PassMark)
+    with scenarios {
+  meant = PassMark.units(each(drawn.units, drawn.units / 100, drawn.units / 100 * 100))
+  (typed, is_clear) = each(
+    ("{meant}%", true),
+    ("{meant}", meant == 0 or meant > 1),
+    (course.plain(Number.units(meant.units)), meant == 0),  // As a fraction of 1.
+  )
+
+  with_quiz_and_exam(three_students, () => {
+    expect pass_mark_used(typed) == if is_clear { some(meant.text()) } else { none }
   })
 }
 
