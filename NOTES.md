@@ -1,8 +1,7 @@
 # Notes
 
 ## Open questions
-1. **Should a pass mark of 1% or less be refused?** It isn't. Weights may be written as 0.2 and 0.8,
-   but `--pass 0.6` means 0.6%, and passes nearly everyone. Only a `result` column would catch that.
+None.
 
 ## Rules that must always hold
 1. Nobody who is passing fails because of the move, and nobody who is failing passes.
@@ -12,6 +11,7 @@
 4. An earned score is only what the student earned. Every adjustment is separate, and labeled.
 5. Work that counted before still counts: it's worth at least one point.
 6. No existing file is overwritten, and a run writes all of its files or none.
+7. A pass mark that could be either a fraction or a percentage is never guessed at.
 
 ## Other rules
 - The current gradebook grades a category as the points scored out of the points possible, after
@@ -38,6 +38,7 @@
 - A score above full marks is kept as extra credit, with a warning.
 - Scores, weights and the total go up to 1,000,000, and scores and weights have up to 4 decimal
   places. That keeps the points within 64 bits.
+- `--pass 0.595` is refused for its third decimal place, so its message doesn't give two readings.
 - Credits are rounded up to a hundredth of a point. Percentages are shown rounded down, so that a
   fail never shows the pass mark.
 - Headings, names of assignments and categories, and ids are compared without regard to case.

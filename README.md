@@ -5,13 +5,16 @@ adds up points. It chooses whole point values, converts the scores, and adds lab
 that nobody's pass or fail changes.
 
     stet build -o tmp/to-points
-    tmp/to-points example --total 100 --pass 60 --out tmp/new
+    tmp/to-points example --total 100 --pass 60% --out tmp/new
 
 It prints whose standing would change without the adjustments, and why:
 
     id   before       unadjusted   after        why (in points)
     003  pass 74.80%  fail 53.74%  pass 74.82%  ليلى ناصر: excused work would count as zero (-21.08); rounding (+0.02)
     005  pass 60.00%  fail 59.91%  pass 60.00%  Rana Saleh: rounding (-0.09)
+
+`--pass` is from 0 to 100, with up to two decimal places. The `%` can be left out, except from a value
+above 0 and at most 1: `0.6` could mean 60% or 0.6%, so it's refused.
 
 Every assignment that counts is worth at least a point. If that inflates small ones, it says by how
 much, and which `--total` would avoid it.
@@ -56,6 +59,9 @@ gradebook rounds 59.5% up to 60%, use `--pass 59.5`.
 [NOTES.md](NOTES.md) has what this assumes about the two systems.
 
 ## What's proved, and what's tested
+Proved of `--pass`: the pass mark is the number that was typed, taken as a percentage. One above 0 and
+at most 1 is accepted only with a `%`, and no other valid one is refused.
+
 Proved, of every conversion that finishes, starting from the scores as they were read:
 - **The current grade.** A category drops its lowest percentages, keeps at least one score, and leaves
   out excused and awaiting work. Its average is the points scored out of the points possible on the
@@ -87,6 +93,7 @@ Proved, of every conversion that finishes, starting from the scores as they were
   hundredth.
 
 Only tested:
+- That the command uses the pass mark that it read, and the words of each refusal.
 - Reading the files, and that a conversion finishes and isn't refused for a `result` that agrees.
 - That work with no grade never leaves a student with fewer points than a zero for it would.
 - Which assignment or category gets a spare point, and the percentages shown.

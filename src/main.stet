@@ -8,6 +8,7 @@ import io
 import system
 import ./by_hand
 import ./conversion { Conversion, ResultDiffers }
+import ./pass_option
 import ./plan { Total, TotalTooSmall }
 import ./reading
 import ./sheet { Problem, Sheet }
@@ -20,7 +21,7 @@ import ./transcript { PassMark }
 data Options {
   gradebook: cli.File,  // the folder with categories.csv, assignments.csv and scores.csv
   total: Total,         // what the assignments' points add up to
-  pass_mark: PassMark,  // the lowest percentage that passes
+  pass_mark: Text,      // the lowest percentage that passes, such as 60% (0 to 100)
   out: cli.File,        // a new folder for the results
 }
 
@@ -33,7 +34,7 @@ Options is cli.Cli {
 
 fn read_sheet(folder: Path, name: Str) -> Sheet { sheet.read(name, io.read("{folder}/{name}")) }
 
-fn convert(options: Options) -> Conversion {
+fn convert(options: Options, pass_mark: PassMark) -> Conversion {
   folder = options.gradebook.path()
   course = reading.read(
     read_sheet(folder, "categories.csv"),
@@ -41,7 +42,7 @@ fn convert(options: Options) -> Conversion {
     read_sheet(folder, "scores.csv"),
   )
 
-  conversion.convert(course, options.total, options.pass_mark)
+  conversion.convert(course, options.total, pass_mark)
 }
 
 // The folder appears whole or not at all, and never replaces one that teachers may have edited.
@@ -69,7 +70,11 @@ fn report_error(exit_code: u8, message: Str) -> u8 {
 
 fn main() -> u8 {
   options = cli.read<Options>("to-points") catch e { return cli.report(e) }
-  converted = convert(options) catch e {
+  pass_mark = pass_option.read(options.pass_mark) catch e {
+    return report_error(2, e.describe(options.pass_mark))
+  }
+
+  converted = convert(options, pass_mark) catch e {
     return match e {
       Problem(problem) => report_error(1, problem.describe())
       TotalTooSmall(small) => report_error(

@@ -197,7 +197,7 @@ test "a course with no students yet still gets its point values" with scenarios 
 // The proofs only cover a conversion that finishes, so this looks for one that overflows.
 test "the ends of every range are converted" with scenarios {
   (weight, out_of) = (each("0.0001", "1000000"), each("0.0001", "1000000"))
-  (total, pass_mark) = (each(4, 1_000_000), each("0.01", "100"))
+  (total, pass_mark) = (each(4, 1_000_000), each("0.01%", "100"))
   with_example(() => {
     write_file("old/categories.csv", "category,weight,drop\nX,{weight},1\nY,1000000,9\n")
     write_file(
@@ -274,6 +274,27 @@ test "a pass mark may end in a percent sign" with scenarios {
 
             id  before       unadjusted   after        why (in points)
             c   pass 70.00%  fail 56.00%  pass 70.00%  Rana: excused work would count as zero (-14.00)
+
+        Saved in new. Teachers should read by-hand.txt there.
+
+        """,
+    }
+  })
+}
+
+test "a low pass mark is used if it can't be a fraction" with scenarios {
+  (typed, pass_line) = each(("0.6%", "0.60"), ("1.01", "1.01"))
+  with_quiz_and_exam(three_students, () => {
+    expect run_command("old --total 100 --pass {typed} --out new") == CommandResult {
+      exit_code: 0,
+      stdout: """
+        Moved 3 students to a course of 100 points, of which {pass_line} pass.
+
+            weight     now  points  category
+            20.00%  20.00%      20  Quizzes
+            80.00%  80.00%      80  Final
+
+        Nobody's pass or fail would change, even without adjustments.
 
         Saved in new. Teachers should read by-hand.txt there.
 

@@ -293,7 +293,8 @@ def check_course(folder, categories, assignments, students, total, pass_mark):
           + [[i, f"طالب, {i}", *marks.values()] for i, marks in enumerate(students)])
 
     out = folder / "new"
-    options = ["--total", str(total), "--pass", as_text(100 * pass_mark), "--out", out]
+    sign = "%" if 0 < 100 * pass_mark <= 1 else ""
+    options = ["--total", str(total), "--pass", as_text(100 * pass_mark) + sign, "--out", out]
     command = [os.environ["PROGRAM"], folder, *options]
     printed = subprocess.check_output(command, encoding="utf-8")
 
