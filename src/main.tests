@@ -339,7 +339,41 @@ test "a listed result that the scores don't give stops the move" with scenarios 
 
     write_file("old/scores.csv", header + "9,Nour,,,,,,,,fail\n")
     expect run_command("old --total 100 --pass 60 --out other").stderr
-      .contains("listed as a fail, but the scores give no grade")
+      .contains("listed as a fail, but nothing that counts is graded")
+  })
+}
+
+test "a listed result with nothing graded gets advice that can help" with scenarios {
+  with_quiz_and_exam("id,name,Q1,Exam,result\na,Amal,9,90,pass\nb,Omar,EX,,fail\n", () => {
+    expect run_command(usual) == CommandResult {
+      exit_code: 1,
+      stderr: "to-points: student b is listed as a fail, but nothing that counts is graded; "
+        + "blank the result, or fill in the scores\n",
+    }
+  })
+}
+
+test "each student whose listed result differs has a line" with scenarios {
+  listed = """
+    id,name,Q1,Exam,result
+    s101,Amal,9,90,fail
+    s102,Omar,2,20,fail
+    s103,Hiba,EX,,pass
+    s104,Rana,6,59,pass
+    """
+
+  with_quiz_and_exam(listed, () => {
+    expect run_command(usual) == CommandResult {
+      exit_code: 1,
+      stderr: "to-points: student s101 is listed as a fail, but the scores give 90.00%; "
+        + "check --pass, the weights and the drops\n"
+        + "to-points: student s103 is listed as a pass, but nothing that counts is graded; "
+        + "blank the result, or fill in the scores\n"
+        + "to-points: student s104 is listed as a pass, but the scores give 59.20%; "
+        + "check --pass, the weights and the drops\n",
+    }
+
+    expect read_file("new/gradebook.csv") is none
   })
 }
 
