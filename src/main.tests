@@ -377,6 +377,41 @@ test "each student whose listed result differs has a line" with scenarios {
   })
 }
 
+// A student's two marks, the result that they give, and how a refusal puts that.
+table Work     | marks: Str | gives: Str | finding: Str {
+  on_the_mark  | "6,60"     | "pass"     | "the scores give 60.00%"
+  just_under   | "6,59.99"  | "fail"     | "the scores give 59.99%"
+  part_excused | "EX,70"    | "pass"     | "the scores give 70.00%"
+  only_a_zero  | "missing," | "fail"     | "the scores give 0.00%"
+  ungraded     | "EX,"      | ""         | "nothing that counts is graded"
+}
+
+test "a refusal names just the students who differ, in the order of scores.csv" (
+  students: List<(Work, Bool?)>,
+) with scenarios {
+  var rows = "id,name,Q1,Exam,result\n", expected = ""
+  for index, (work, is_listed_as_passing) in students {
+    id = students.size - index
+    listed = is_listed_as_passing.map(passes => if passes { "pass" } else { "fail" }) else ""
+    rows.add("{id},Amal,{work.marks},{listed}\n")
+    if listed.is_empty() or listed == work.gives { continue }
+
+    advice = match work {
+      :ungraded => "blank the result, or fill in the scores"
+      else => "check --pass, the weights and the drops"
+    }
+
+    expected.add("to-points: student {id} is listed as a {listed}, but {work.finding}; {advice}\n")
+  }
+
+  with_quiz_and_exam(rows, () => {
+    ran = run_command(usual)
+    expect ran.stderr == expected
+    expect ran.exit_code == if expected.is_empty() { 0 } else { 1 }
+    expect (read_file("new/gradebook.csv") is not none) == expected.is_empty()
+  })
+}
+
 test "a folder with files in it is never replaced" with scenarios {
   with_example(() => {
     expect run_command("old --total 100 --pass 60 --out old") == CommandResult {
