@@ -12,6 +12,7 @@ None.
 5. Work that counted before still counts: it's worth at least one point.
 6. No existing file is overwritten, and a run writes all of its files or none.
 7. A pass mark that could be either a fraction or a percentage is never guessed at.
+8. A run that's refused for its listed results names every student who differs, and nobody else.
 
 ## Other rules
 - The current gradebook grades a category as the points scored out of the points possible, after

@@ -36,8 +36,9 @@ A score is a number, `missing` (a zero), `EX` or `excused`, or `pending` or blan
 Arabic digits work too.
 
 Fill in `result` with the `pass` or `fail` that the old gradebook shows, if you can. The command
-works each grade out again from the scores, and stops if it gets another result. If the old
-gradebook rounds 59.5% up to 60%, use `--pass 59.5`.
+works each grade out again from the scores. If any result differs, it stops, with a line for each such
+student, in the order of scores.csv. If the old gradebook rounds 59.5% up to 60%, use `--pass 59.5`.
+A student with no grade has no result, so blank theirs, or fill in their scores.
 
 ## What it writes
 `--out` names a new or empty folder, other than `.`, inside one that exists.
@@ -61,6 +62,9 @@ gradebook rounds 59.5% up to 60%, use `--pass 59.5`.
 ## What's proved, and what's tested
 Proved of `--pass`: the pass mark is the number that was typed, taken as a percentage. One above 0 and
 at most 1 is accepted only with a `%`, and no other valid one is refused.
+
+Proved of the check on listed results: it picks out every student whose `result` isn't the one that their
+grade gives, in order, and nobody else.
 
 Proved, of every conversion that finishes, starting from the scores as they were read:
 - **The current grade.** A category drops its lowest percentages, keeps at least one score, and leaves
@@ -94,6 +98,7 @@ Proved, of every conversion that finishes, starting from the scores as they were
 
 Only tested:
 - That the command uses the pass mark that it read, and the words of each refusal.
+- That a line is printed for each student whom the check on listed results picks out.
 - Reading the files, and that a conversion finishes and isn't refused for a `result` that agrees.
 - That work with no grade never leaves a student with fewer points than a zero for it would.
 - Which assignment or category gets a spare point, and the percentages shown.

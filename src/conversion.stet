@@ -18,8 +18,10 @@ pub type Conversion {
   }
   claim every each in @transcripts { agrees_with_listed(each, @pass_mark) }
 
-// The current gradebook shows a result that its scores don't give, so it must grade another way.
-pub data ResultDiffers { id: Text, is_listed_as_passing: Bool, grade: Fraction? }
+// The current gradebook shows results that its scores don't give, so it may grade another way.
+pub data ResultsDiffer { students: List<DifferingResult> }
+
+pub data DifferingResult { id: Text, is_listed_as_passing: Bool, grade: Fraction? }
 
 // If the current gradebook's own result was given, the grade has the same one.
 pub spec fn agrees_with_listed(found: Transcript, pass_mark: PassMark) -> Bool {
@@ -29,13 +31,28 @@ pub spec fn agrees_with_listed(found: Transcript, pass_mark: PassMark) -> Bool {
       == (10_000 * grade.top.value() >= pass_mark.units * grade.bottom.value())
 }
 
-fn check_listed_result(found: Transcript, pass_mark: PassMark) {
-  claim succeeds == agrees_with_listed(found, pass_mark)
-
-  is_listed_as_passing = found.student.is_listed_as_passing else return
-  if found.grade.map(grade => transcript.grade_passes(grade, pass_mark)) != is_listed_as_passing {
-    fail ResultDiffers { id: found.student.id, is_listed_as_passing, grade: found.grade }
+fn differing_result(found: Transcript, pass_mark: PassMark) -> DifferingResult? {
+  is_listed_as_passing = try found.student.is_listed_as_passing
+  if found.grade.map(grade => transcript.grade_passes(grade, pass_mark)) == is_listed_as_passing {
+    return none
   }
+
+  DifferingResult { id: found.student.id, is_listed_as_passing, grade: found.grade }
+}
+
+fn check_listed_results(transcripts: [Transcript], pass_mark: PassMark) {
+  claim succeeds == every each in transcripts { agrees_with_listed(each, pass_mark) }
+
+  // A refusal names every student who differs, in order, and nobody else.
+  claim if fails ResultsDiffer { students } {
+    students.map(each => each.id)
+      == transcripts
+        .filter(each => not agrees_with_listed(each, pass_mark))
+        .map(each => each.student.id)
+  }
+
+  differing = transcripts.filter_map(each => differing_result(each, pass_mark))
+  if not differing.is_empty() { fail ResultsDiffer { students: differing } }
 }
 
 pub fn convert(course: Course, total: Total, pass_mark: PassMark) -> Conversion {
@@ -56,7 +73,7 @@ pub fn convert(course: Course, total: Total, pass_mark: PassMark) -> Conversion 
 
   chosen = plan.make(course.categories, total)
   transcripts = course.students.map(student => transcript.convert(student, chosen, pass_mark))
-  for each in transcripts { check_listed_result(each, pass_mark) }
+  check_listed_results(transcripts, pass_mark)
   Conversion { plan: chosen, raised: minimum.raised_in(chosen), pass_mark, transcripts }
 }
 

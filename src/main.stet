@@ -7,7 +7,7 @@ import file_trees
 import io
 import system
 import ./by_hand
-import ./conversion { Conversion, ResultDiffers }
+import ./conversion { Conversion, DifferingResult, ResultsDiffer }
 import ./pass_option
 import ./plan { Total, TotalTooSmall }
 import ./reading
@@ -57,11 +57,15 @@ fn save(out: Path, converted: Conversion) {
   })
 }
 
-fn describe_difference(differs: ResultDiffers) -> Text {
-  listed = if differs.is_listed_as_passing { "pass" } else { "fail" }
-  found = differs.grade.map(grade => "{standing.percent_of(grade)}%") else "no grade"
-  "student {differs.id} is listed as a {listed}, but the scores give {found}; "
-    + "check --pass, the weights and the drops"
+fn describe_difference(student: DifferingResult) -> Text {
+  listed = if student.is_listed_as_passing { "pass" } else { "fail" }
+  finding = match student.grade {
+    some(grade) =>
+      "the scores give {standing.percent_of(grade)}%; check --pass, the weights and the drops"
+    none => "nothing that counts is graded; blank the result, or fill in the scores"
+  }
+
+  "student {student.id} is listed as a {listed}, but {finding}"
 }
 
 fn report_error(exit_code: u8, message: Str) -> u8 {
@@ -81,7 +85,10 @@ fn main() -> u8 {
         1,
         "--total must be at least {small.needed}, to give a point to each assignment that counts",
       )
-      ResultDiffers(differs) => report_error(1, describe_difference(differs))
+      ResultsDiffer(differ) => {
+        for student in differ.students { _ = report_error(1, describe_difference(student)) }
+        1
+      }
       io.Error(unread) => report_error(2, unread.unquoted())
     }
   }

@@ -353,6 +353,13 @@ test "a listed result with nothing graded gets advice that can help" with scenar
   })
 }
 
+test "a score in a category with no weight doesn't count as graded" with scenarios {
+  with_quiz_and_exam("id,name,Q1,Exam,result\na,Amal,9,,pass\n", () => {
+    write_file("old/categories.csv", "category,weight,drop\nQuizzes,0,0\nFinal,100,0\n")
+    expect run_command(usual).stderr.contains("a is listed as a pass, but nothing that counts is")
+  })
+}
+
 test "each student whose listed result differs has a line" with scenarios {
   listed = """
     id,name,Q1,Exam,result
