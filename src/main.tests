@@ -220,6 +220,43 @@ test "a name can't run as a formula in a spreadsheet" with scenarios {
   })
 }
 
+test "the summary lists an id and an assignment that were given an apostrophe" with scenarios {
+  with_example(() => {
+    write_file("old/categories.csv", "category,weight,drop\nQuizzes,0.2,0\nFinal,0.8,0\n")
+    write_file(
+      "old/assignments.csv",
+      "assignment,category,out of\n@media queries,Quizzes,10\nExam,Final,100\n",
+    )
+    write_file(
+      "old/scores.csv",
+      "id,name,@media queries,Exam\n@amal,Amal,9,90\n+962791234567,=Omar,2,20\n'ali,Ali,7,70\n",
+    )
+    expect run_command(usual) == CommandResult {
+      exit_code: 0,
+      stdout: """
+        Moved 3 students to a course of 100 points, of which 60.00 pass.
+
+            weight     now  points  category
+            20.00%  20.00%      20  Quizzes
+            80.00%  80.00%      80  Final
+
+        Nobody's pass or fail would change, even without adjustments.
+
+        Check: the weights add up to 1, not 100, so they were taken as proportions.
+
+        Check: gradebook.csv has a ' in front of these, so that a spreadsheet won't run them. Remove it before importing.
+
+            kind        written as
+            assignment  '@media queries
+            id          '@amal
+
+        Saved in new. Teachers should read by-hand.txt there.
+
+        """,
+    }
+  })
+}
+
 test "a mistake is reported, and nothing is written" with scenarios {
   with_example(() => {
     expect run_command("old --total 6 --pass 60 --out new") == CommandResult {
