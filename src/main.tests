@@ -31,11 +31,13 @@ fn with_quiz_and_exam(sheet_of_scores: Str, scene: fn()) {
   })
 }
 
-// Returns a table's rows without the quotes that the writer may choose to add.
-fn lines_of(name: Str) -> List<Text> {
+fn rows_of(name: Str) -> List<List<Text>> {
   text = read_file("new/{name}") else panic("{name} wasn't written")
-  csv.rows(text, ',').map(row => row.join(","))
+  csv.rows(text, ',')
 }
+
+// Returns a table's rows without the quotes that the writer may choose to add.
+fn lines_of(name: Str) -> List<Text> { rows_of(name).map(row => row.join(",")) }
 
 test "the example's gradebook has earned points first, and then each kind of adjustment"
     with scenarios {
@@ -254,6 +256,69 @@ test "the summary lists an id and an assignment that were given an apostrophe" w
 
         """,
     }
+  })
+}
+
+// What can start a formula, a number or a new cell in a spreadsheet, and what can't.
+table Piece | spelling: Str {
+  letter    | "a"
+  digit     | "5"
+  at        | "@"
+  equals    | "="
+  wide      | "＝"
+  plus      | "+"
+  minus     | "-"
+  mark      | "'"
+  quote     | "\""
+  comma     | ","
+  semicolon | ";"
+}
+
+fn distinct_names(drawn: [List<Piece>]) -> List<Text> {
+  names = drawn.map(pieces => pieces.map(piece => piece.spelling).join(""))
+  Set.of(names).keys().filter(name => not name.is_empty())
+}
+
+fn write_sheet(name: Str, rows: [List<Text>]) {
+  var text = ""
+  for row in rows { csv.add_exact_row(edit text, row, ',') }
+  write_file("old/{name}", text)
+}
+
+test "the summary lists just the ids and assignments that gradebook.csv doesn't have as they were" (
+  drawn_titles: List<List<Piece>>,
+  drawn_ids: List<List<Piece>>,
+) with scenarios {
+  (titles, ids) = (distinct_names(drawn_titles), distinct_names(drawn_ids))
+  exam: Text = each("Exam", "@Exam")
+  var work: List<List<Text>> = [["assignment", "category", "out of"], [exam, "Final", "10"]]
+  var marks: List<List<Text>> = [["id", "name", exam] + titles]
+  for title in titles { work.push([title, "Quizzes", "10"]) }
+  for id in ids {
+    marks.push([id, "={id}", "5"] + List.filled(titles.size, "5"))
+  }
+
+  with_example(() => {
+    // The exam is listed first, but its category puts it last in gradebook.csv.
+    quizzes = if titles.is_empty() { "" } else { "Quizzes,20,0\n" }
+    write_file("old/categories.csv", "category,weight,drop\n{quizzes}Final,80,0\n")
+    write_sheet("assignments.csv", work)
+    write_sheet("scores.csv", marks)
+    printed = run_command("old --total 1000 --pass 60 --out new").stdout
+    written = rows_of("gradebook.csv")
+
+    var altered = List<Text>()
+    for index, title in titles + [exam] {
+      if written[0][2 + index] != title { altered.push("assignment {written[0][2 + index]}") }
+    }
+
+    for index, id in ids {
+      if written[2 + index][0] != id { altered.push("id {written[2 + index][0]}") }
+    }
+
+    listing = (printed.cut_text("written as\n").1 else "").cut_text("\n\nSaved in").0
+    expect listing.lines().map(line => line.words().list().join(" ")) == altered
+    expect printed.contains("Check: gradebook.csv has") == not altered.is_empty()
   })
 }
 
