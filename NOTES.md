@@ -13,6 +13,7 @@ None.
 6. No existing file is overwritten, and a run writes all of its files or none.
 7. A pass mark that could be either a fraction or a percentage is never guessed at.
 8. A run that's refused for its listed results names every student who differs, and nobody else.
+9. Every id and assignment name in gradebook.csv is as it was read, or the summary lists it.
 
 ## Other rules
 - The current gradebook grades a category as the points scored out of the points possible, after
@@ -46,6 +47,7 @@ None.
 - A column of scores.csv that isn't a listed assignment is refused. Other columns in the other two
   files are ignored. An assignment can't be named id, name or result, or begin with "Adjustment:".
 - The new gradebook groups the assignments by category.
-- The tables begin with a byte-order mark, for Excel. A name, an id or a heading that a spreadsheet
-  would run as a formula gets a ' in front.
+- The tables begin with a byte-order mark, for Excel.
+- The ' goes inside a cell if a formula could start there, as in b;'=c, and '@a gets a second one. The
+  summary lists such ids and assignments too.
 - Only the user who ran the command can read the results, since they're personal.

@@ -57,7 +57,10 @@ A student with no grade has no result, so blank theirs, or fill in their scores.
 | dropped score | What raises that score to the student's average in its category |
 | keeps pass or fail | Only if the new point values would change the result: the least that takes the student back across the pass mark. It can be negative |
 
-[NOTES.md](NOTES.md) has what this assumes about the two systems.
+A name, an id or a heading that a spreadsheet would run as a formula gets a `'` in front, so `@amal` is
+written as `'@amal`. The summary lists each assignment and id that got one. Remove it before importing.
+
+[NOTES.md](NOTES.md) has how the two systems grade, and the other rules.
 
 ## What's proved, and what's tested
 Proved of `--pass`: the pass mark is the number that was typed, taken as a percentage. One above 0 and
@@ -105,6 +108,7 @@ Only tested:
 - The warning about the one-point minimum, and the causes that "why" names.
 - Writing gradebook.csv's cells as CSV, and that each is under the right heading. The proofs stop at
   the text of those cells. For the other files and the summary, they stop before any text is made.
+- That the summary lists just the ids and assignments that were given a `'`.
 - That the results are private and overwrite nothing. Saving all of the files or none is tested under
   simulated crashes and disk failures.
 

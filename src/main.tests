@@ -259,6 +259,23 @@ test "the summary lists an id and an assignment that were given an apostrophe" w
   })
 }
 
+test "an apostrophe is listed wherever it was added, and after every other warning" with scenarios {
+  odd_ids =
+    "id,name,Q1,Exam\n'@a,A,11,90\nb;=c,B,9,90\n\"d\n=e\",D,9,90\n\u{feff}f,F,9,90\nID,I,9,90\n"
+  with_quiz_and_exam(odd_ids, () => {
+    expect run_command(usual).stdout.cut_text("Remove it before importing.\n").1 == """
+
+          kind  written as
+          id    ''@a
+          id    b;'=c
+          id    d\u{fffd}'=e
+
+      Saved in new. Teachers should read by-hand.txt there.
+
+      """
+  })
+}
+
 // What can start a formula, a number or a new cell in a spreadsheet, and what can't.
 table Piece | spelling: Str {
   letter    | "a"

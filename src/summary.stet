@@ -5,6 +5,7 @@ import ./fraction { Fraction }
 import ./plan { Plan }
 import ./prose { listing }
 import ./standing { Comparison, Standing, percent_of }
+import ./tables
 
 pub fn of(conversion: Conversion) -> Text {
   students = conversion.transcripts.size.with_noun("student", "students")
@@ -14,6 +15,7 @@ pub fn of(conversion: Conversion) -> Text {
     bent_weights(conversion),
     odd_weights(conversion.plan),
     extra_credit(conversion),
+    added_apostrophes(conversion),
   ].filter_map(each => each)
   prose.paragraphs([opening, weights(conversion.plan), changes(conversion)] + warnings)
 }
@@ -106,4 +108,24 @@ fn extra_credit(conversion: Conversion) -> Text? {
 
     {listing(["id", "score", "assignment"], [], rows)}
     """
+}
+
+// An import matches assignments and ids, so it matters if those were altered, unlike a student's
+// name.
+fn added_apostrophes(conversion: Conversion) -> Text? {
+  assignments = conversion.plan.categories().flat_map(category => category.assignments)
+  rows = assignments.filter_map(assignment => row_if_altered("assignment", assignment.name))
+    + conversion.transcripts.filter_map(each => row_if_altered("id", each.student.id))
+
+  if rows.is_empty() { return none }
+  """
+    Check: gradebook.csv has a ' in front of these, so that a spreadsheet won't run them. Remove it before importing.
+
+    {listing(["kind", "written as"], [], rows)}
+    """
+}
+
+fn row_if_altered(kind: Str, cell: Str) -> List<Text>? {
+  written = tables.as_written(cell)
+  if written == cell { none } else { [kind, written] }
 }

@@ -16,6 +16,13 @@ fn as_csv(rows: [List<Text>]) -> Text {
   "\u{feff}{writer.take_text()}"
 }
 
+// Returns what an import finds in place of this cell. The writer may add a ' at its start, or
+// inside it after a separator, so this asks the writer rather than repeat its rules.
+pub fn as_written(cell: Str) -> Text {
+  rows = csv.rows(as_csv([[cell]]), ',') catch _ { panic("what was written as CSV can be read") }
+  rows[0][0]
+}
+
 pub fn gradebook(conversion: Conversion) -> Text { as_csv(gradebook_rows(conversion)) }
 
 // What the platform makes of these cells, in hundredths of a point. An empty one adds nothing.
