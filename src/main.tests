@@ -196,6 +196,21 @@ test "a course with no students yet still gets its point values" with scenarios 
   })
 }
 
+test "punctuation in an assignment's name isn't taken for the file's separator" with scenarios {
+  separator = each(",", ";", "\t", "|")
+  mark = each(",", ";", "|")
+  title = ["HTML", "CSS", "JS", "Git", "SQL"].join(mark)
+  header: List<Text> = ["id", "name", "Q1", if mark == separator { "\"{title}\"" } else { title }]
+  with_quiz_and_exam(header.join(separator), () => {
+    write_file(
+      "old/assignments.csv",
+      "assignment,category,out of\nQ1,Quizzes,10\n\"{title}\",Final,9\n",
+    )
+    expect run_command(usual).stderr == ""
+    expect lines_of("points.csv")[2] == "{title},Final,9,80"
+  })
+}
+
 // The proofs only cover a conversion that finishes, so this looks for one that overflows.
 test "the ends of every range are converted" with scenarios {
   (weight, out_of) = (each("0.0001", "1000000"), each("0.0001", "1000000"))
