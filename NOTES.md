@@ -28,7 +28,8 @@ None.
   them as passing, and teachers are told that it isn't a pass. Each credit is rounded up, so a pass
   mark such as 59.5 can leave them above it, by under 0.01 points an assignment.
 - A total at which the one-point minimum bends the weights gets a warning, and isn't refused.
-- Both the files that are read and the tables that are written are plain CSV.
+- Both the files that are read and the tables that are written are plain CSV. A file that's read may
+  separate its cells with commas, semicolons, tabs or bars.
 - A category always keeps one of a student's scores, however many it drops. Of two equal percentages,
   the larger assignment is dropped. Excused and awaiting work doesn't use up a drop.
 - Points are shared among the categories first, and then within each. Spare points go to the largest

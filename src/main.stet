@@ -32,14 +32,16 @@ Options is cli.Cli {
   out as "--out FOLDER"
 }
 
-fn read_sheet(folder: Path, name: Str) -> Sheet { sheet.read(name, io.read("{folder}/{name}")) }
+fn read_sheet(folder: Path, name: Str, known_heading: Str) -> Sheet {
+  sheet.read(name, io.read("{folder}/{name}"), known_heading)
+}
 
 fn convert(options: Options, pass_mark: PassMark) -> Conversion {
   folder = options.gradebook.path()
   course = reading.read(
-    read_sheet(folder, "categories.csv"),
-    read_sheet(folder, "assignments.csv"),
-    read_sheet(folder, "scores.csv"),
+    read_sheet(folder, "categories.csv", "category"),
+    read_sheet(folder, "assignments.csv", "assignment"),
+    read_sheet(folder, "scores.csv", "id"),
   )
 
   conversion.convert(course, options.total, pass_mark)

@@ -12,7 +12,11 @@ fn course_from(
   assignments: Str = good_assignments,
   scores: Str = good_scores,
 ) -> Course {
-  read(sheet.read("c", categories), sheet.read("a", assignments), sheet.read("s", scores))
+  read(
+    sheet.read("c", categories, "category"),
+    sheet.read("a", assignments, "assignment"),
+    sheet.read("s", scores, "id"),
+  )
 }
 
 fn problem_with(

@@ -20,10 +20,11 @@ pub type Sheet {
   columns: Map<Text, Size> = Map(),
 }
 
-pub fn read(file: Str, contents: [u8]) -> Sheet {
+// `known_heading` is one that the file should have, which tells what separates its cells.
+pub fn read(file: Str, contents: [u8], known_heading: Str) -> Sheet {
   text = contents.utf8()
     else fail Problem { file, row: none, message: "this isn't UTF-8; save it as \"CSV UTF-8\"" }
-  rows = filled_rows(file, text)
+  rows = filled_rows(file, text, separator_of(text, known_heading))
   header = rows.first() else fail Problem { file, row: none, message: "it's empty" }
 
   var sheet = Sheet { file, headings: header.cells }
@@ -49,8 +50,27 @@ pub fn read(file: Str, contents: [u8]) -> Sheet {
   sheet
 }
 
-fn filled_rows(file: Str, text: Str) -> List<Row> {
-  var reader = csv.reader(text, csv.guess_separator(text)), rows = List<Row>()
+// The guess alone can be misled by a heading such as "HTML; CSS; JS; Git".
+fn separator_of(text: Str, known_heading: Str) -> csv.Separator {
+  guess = csv.guess_separator(text)
+  choices: List<csv.Separator> = [guess, ',', ';', '\t', '|']
+  choices.first_where(choice => has_heading(text, choice, known_heading)) else guess
+}
+
+fn has_heading(text: Str, separator: csv.Separator, heading: Str) -> Bool {
+  var reader = csv.reader(text, separator)
+  loop {
+    // The wrong separator can make a valid header look malformed.
+    has_row = reader.next() catch _ { false }
+    if not has_row { return false }
+
+    keys = reader.row.map(cell => unicode.name_key(cell))
+    if keys.any(key => not key.is_empty()) { return keys.has(unicode.name_key(heading)) }
+  }
+}
+
+fn filled_rows(file: Str, text: Str, separator: csv.Separator) -> List<Row> {
+  var reader = csv.reader(text, separator), rows = List<Row>()
   loop {
     has_row = reader.next() catch e { fail Problem { file, row: none, message: "{e}" } }
     if not has_row { return rows }

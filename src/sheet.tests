@@ -1,10 +1,10 @@
 fn problem_with(contents: [u8]) -> Text {
-  _ = read("a.csv", contents).key_column("id") catch e { return e.describe() }
+  _ = read("a.csv", contents, "id").key_column("id") catch e { return e.describe() }
   "none"
 }
 
 test "a spreadsheet's mark, separator, spaces, capitals and blank rows don't matter" {
-  sheet = read("a.csv", "\u{feff} ID ;Name\r\n;\r\n\r\n7; ليلى \r\n")
+  sheet = read("a.csv", "\u{feff} ID ;Name\r\n;\r\n\r\n7; ليلى \r\n", "id")
   expect sheet.column("id") == 0 and sheet.find_column("age") is none
   expect sheet.rows == [Row { number: 4, cells: ["7", "ليلى"] }]
 }
