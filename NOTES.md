@@ -1,7 +1,9 @@
 # Notes
 
 ## Open questions
-None.
+1. **Should the summary say that a ' can be inside an id?** One goes wherever a formula could start,
+   so b;=c is written as b;'=c. Such ids and assignments are listed, though the paragraph says "in
+   front of these".
 
 ## Rules that must always hold
 1. Nobody who is passing fails because of the move, and nobody who is failing passes.
@@ -49,6 +51,5 @@ None.
   files are ignored. An assignment can't be named id, name or result, or begin with "Adjustment:".
 - The new gradebook groups the assignments by category.
 - The tables begin with a byte-order mark, for Excel.
-- The ' goes inside a cell if a formula could start there, as in b;'=c, and '@a gets a second one. The
-  summary lists such ids and assignments too.
+- An id or an assignment such as '@a gets a second ', and is listed in the summary.
 - Only the user who ran the command can read the results, since they're personal.
