@@ -1,9 +1,11 @@
 # Notes
 
 ## Open questions
-1. **Should the summary say that a ' can be inside an id?** One goes wherever a formula could start,
-   so b;=c is written as b;'=c. Such ids and assignments are listed, though the paragraph says "in
-   front of these".
+1. **What should `--update` make of a new 0 on an assignment that's worth 0 points?** Every score earns
+   0 there, so number / points gives no answer. It's recorded as a score of 0, which changes no grade.
+   Any other number is refused, so the real score can only go in scores.csv.
+2. **Should a course that has both @a and '@a be updatable?** gradebook.csv writes the first as '@a,
+   which could match either, so even an untouched file is refused until one of them is renamed.
 
 ## Rules that must always hold
 1. Nobody who is passing fails because of the move, and nobody who is failing passes.
@@ -16,6 +18,9 @@
 7. A pass mark that could be either a fraction or a percentage is never guessed at.
 8. A run that's refused for its listed results names every student who differs, and nobody else.
 9. Every id and assignment name in gradebook.csv is as it was read, or the summary lists it.
+10. An update loses no score: every score in its file has the same points in the new gradebook.csv.
+11. A cell that nobody touched keeps its mark exactly, however many updates follow.
+12. An update's five files are just what a plain run on its folder would write.
 
 ## Other rules
 - The current gradebook grades a category as the points scored out of the points possible, after
@@ -50,6 +55,21 @@
 - A column of scores.csv that isn't a listed assignment is refused. Other columns in the other two
   files are ignored. An assignment can't be named id, name or result, or begin with "Adjustment:".
 - The new gradebook groups the assignments by category.
-- The tables begin with a byte-order mark, for Excel.
-- An id or an assignment such as '@a gets a second ', and is listed in the summary.
+- The tables begin with a byte-order mark, for Excel. But an update's categories.csv and
+  assignments.csv are exact copies, with any other columns that they had.
+- An id or an assignment such as '@a gets a second ', and is listed in the summary. So is one whose '
+  is inside it, though the summary says "in front of these".
 - Only the user who ran the command can read the results, since they're personal.
+- In an update's file, each ' that gradebook.csv added may be kept or removed, whatever was done with
+  the others. Any other ' is part of the id or heading. A new student's id and name are taken as read.
+- The "Points possible" row has that name and no id, and can be anywhere. A second one is refused, and
+  so is any other row with no id.
+- An update's file needs its name column. A result column is unknown there, and so is any
+  "Adjustment:" column but the four. A column with no heading is ignored if it's empty.
+- A cell that's neither a number nor one of the four words is unclear too.
+- A number that would become a score above 1,000,000 becomes 1,000,000, if that earns the same number.
+- An update's mistakes are reported in three rounds: the columns, the "Points possible" row, and then
+  the students and their cells.
+- A new student's scores count as new scores, and none of their marks is listed as changed.
+- An update's scores.csv has gradebook.csv's order, with 0 for `missing`, EX for excused work, and an
+  empty cell for work awaiting a grade.
