@@ -4,8 +4,10 @@ pub type Number = Decimal(4)
 
 pub fn plain(number: Number) -> Text { number.text().without_trailing_zeros() }
 
+pub const max_amount: Number = 1_000_000
+
 // A score or a weight. The range keeps every converted score within an Int.
-pub type Amount = Number where 0 <= it <= 1_000_000
+pub type Amount = Number where 0 <= it <= max_amount
 pub type OutOf = Number where 0 < it <= 1_000_000
 
 // `position` is where each student's mark for this assignment is, in `Student.marks`.

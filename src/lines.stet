@@ -1,5 +1,5 @@
 // Converts a student's mark for one assignment into earned points and an adjustment.
-import ./course { Assignment, Mark }
+import ./course { Amount, Assignment, Mark }
 import ./fraction { Fraction, Ratio }
 
 pub type Points = Decimal(2)
@@ -83,7 +83,7 @@ pub fn convert(
     :excused => Line { ..bare, adjustment: credit(:excused, worth, rate) }
     :awaiting => Line { ..bare, adjustment: credit(:awaiting, worth, rate) }
     :score(score) => {
-      earned = nearest_points(Fraction(score.units, assignment.out_of.units), worth)
+      earned = earned_by(score, assignment, worth)
       Line {
         ..bare,
         earned,
@@ -91,6 +91,10 @@ pub fn convert(
       }
     }
   }
+}
+
+pub fn earned_by(score: Amount, assignment: Assignment, worth: Int) -> Points {
+  nearest_points(Fraction(score.units, assignment.out_of.units), worth)
 }
 
 fn nearest_points(share: Fraction, worth: Int) -> Points {

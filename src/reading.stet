@@ -123,11 +123,16 @@ fn read_mark(scores: Sheet, row: Row, column: Size) -> Mark {
 }
 
 fn parse_mark(cell: Str) -> Mark? {
+  if cell.is_empty() { return :awaiting }
+  parse_word(cell) else Mark.score(try parse_amount(cell))
+}
+
+pub fn parse_word(cell: Str) -> Mark? {
   match cell.lower_ascii() {
-    "" | "pending" => :awaiting
+    "pending" => :awaiting
     "ex" | "excused" => :excused
     "missing" => :score(0)
-    else => :score(try parse_amount(cell))
+    else => none
   }
 }
 

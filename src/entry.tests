@@ -1,0 +1,65 @@
+import ./course { OutOf }
+import ./plan { Total }
+
+fn mark_from(cell: Str, recorded: Mark = :awaiting, out_of: OutOf = 10, worth: Size = 3) -> Mark {
+  parse(cell).mark(recorded, Assignment { name: "Lab", out_of, position: 0 }, worth)
+}
+
+test "the number that a score earns keeps it as it was marked, however it's written" {
+  expect mark_from(each("1.80", "1.8", "1.800", "١٫٨"), :score(5.99)) == :score(5.99)
+  expect mark_from("0", :score(0.01)) == :score(0.01)
+}
+
+test "another number is scaled back, and rounded up" {
+  recorded: Mark = each(:awaiting, :excused, :score(9))
+  expect mark_from("1.8", recorded) == :score(6)
+  expect mark_from("1", recorded) == :score(3.3334)
+  expect mark_from("3.3", recorded) == :score(11)
+}
+
+// Here a score of 0.0001 earns 0.03 points.
+test "it's rounded down if only that earns the number, and refused if neither does" {
+  expect mark_from("0.07", out_of: 0.3, worth: 100) == :score(0.0002)
+  expect mark_from("0.05", out_of: 0.3, worth: 100) fails :not_a_score
+}
+
+test "a word means what it does in scores.csv, whatever was recorded" {
+  recorded: Mark = each(:awaiting, :excused, :score(0.01))
+  expect mark_from(each("EX", "Excused"), recorded) == :excused
+  expect mark_from("pending", recorded) == :awaiting
+  expect mark_from("missing", recorded) == :score(0)
+}
+
+test "an empty cell leaves work with no grade as it was, and never erases a score" {
+  expect mark_from("", :excused) == :excused and mark_from("", :awaiting) == :awaiting
+  expect mark_from("", :score(0)) fails :empty_over_score
+}
+
+test "a 0 is unclear only over excused work" {
+  expect mark_from(each("0", "0.00"), :excused) fails :zero_over_excused
+  expect mark_from("0", each(:awaiting, :score(9))) == :score(0)
+}
+
+test "what no allowed score earns is refused" {
+  expect mark_from(
+    each("4.125", "-0.01", "300000.01", "9e16", "1e30", "late", "80%")
+  ) fails :not_a_score
+}
+
+test "work that's worth no points can only earn 0" {
+  expect mark_from("0", :score(7), worth: 0) == :score(7)
+  expect mark_from("0", worth: 0) == :score(0)
+  expect mark_from("7", worth: 0) fails :not_a_score
+}
+
+test "the largest score can be entered, even if its points were rounded up" {
+  expect mark_from("666666.67", out_of: 3, worth: 2) == :score(1_000_000)
+  expect mark_from("1e16", out_of: 0.0001, worth: 1_000_000) == :score(1_000_000)
+}
+
+test "whatever a score earns can be entered" (score: Amount, lab: Assignment, worth: Total) {
+  points = earned_by(score, lab, worth)
+  expect parse("{points}").mark(:score(score), lab, worth) == :score(score)
+  expect parse("{points}").mark(:awaiting, lab, worth) is :score(found)
+    and earned_by(found, lab, worth) == points
+}
