@@ -1,6 +1,6 @@
 // Chooses what each assignment is worth on the new platform.
 import ./apportion { Part }
-import ./course { Category, Number }
+import ./course { Assignment, Category, Number }
 
 pub const max_total = 1_000_000
 
@@ -47,6 +47,11 @@ pub spec fn Section.follows_out_ofs(self) -> Bool {
 }
 
 pub fn Plan.categories(self) -> List<Category> { @sections.map(section => section.category) }
+
+// These are in the order of the new gradebook's columns.
+pub fn Plan.assignments(self) -> List<Assignment> {
+  @sections.flat_map(section => section.category.assignments)
+}
 
 pub fn Plan.whole_weight(self) -> Number { @sections.sum(section => section.category.weight) }
 

@@ -97,9 +97,7 @@ fn check_other_columns(scores: Sheet, mark_columns: [Size]) {
       fail scores.problem("\"{heading}\" isn't a listed assignment")
     }
 
-    if scores.rows.any(row => not row.cells[column].is_empty()) {
-      fail scores.problem("column {column + 1} has no heading")
-    }
+    scores.check_unnamed_column(column)
   }
 }
 

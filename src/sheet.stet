@@ -9,6 +9,13 @@ pub fn Problem.describe(self) -> Text {
   if @row is some(row) { "{@file}, row {row}: {@message}" } else { "{@file}: {@message}" }
 }
 
+// Mistakes that are reported together, so that they can all be mended before the next run.
+pub data Problems { all: List<Problem> }
+
+pub fn refuse_any(take problems: List<Problem>) {
+  if not problems.is_empty() { fail Problems { all: problems } }
+}
+
 // `number` is the one that a spreadsheet shows. The cells are trimmed, and there's one for each
 // heading.
 pub data Row { number: Int, cells: List<Text> }
@@ -107,6 +114,18 @@ pub fn Sheet.key_column(self, heading: Str) -> Size {
   }
 
   column
+}
+
+// A column with no heading can only be skipped if there's nothing in it.
+pub fn Sheet.check_unnamed_column(self, column: Size) {
+  if @rows.any(row => not row.cells[column].is_empty()) {
+    fail @problem("column {column + 1} has no heading")
+  }
+}
+
+pub fn Sheet.remove_row_where(edit self, is_wanted: fn(Row) -> Bool) -> Row? {
+  index = try @rows.find_where(is_wanted)
+  @rows.remove(index)
 }
 
 // Rewrites Arabic digits and the Arabic decimal and percent signs in ASCII.

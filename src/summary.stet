@@ -91,7 +91,7 @@ fn odd_weights(plan: Plan) -> Text? {
 }
 
 fn extra_credit(conversion: Conversion) -> Text? {
-  assignments = conversion.plan.categories().flat_map(category => category.assignments)
+  assignments = conversion.plan.assignments()
   var rows = List<List<Text>>()
   for each in conversion.transcripts {
     for assignment in assignments {
@@ -113,7 +113,7 @@ fn extra_credit(conversion: Conversion) -> Text? {
 // An import matches assignments and ids, so it matters if those were altered, unlike a student's
 // name.
 fn added_apostrophes(conversion: Conversion) -> Text? {
-  assignments = conversion.plan.categories().flat_map(category => category.assignments)
+  assignments = conversion.plan.assignments()
   rows = assignments.filter_map(assignment => row_if_altered("assignment", assignment.name))
     + conversion.transcripts.filter_map(each => row_if_altered("id", each.student.id))
 

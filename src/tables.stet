@@ -9,6 +9,13 @@ import ./transcript { Transcript, keeps_result, total_by_labels }
 
 const correction_label = "keeps pass or fail"
 
+pub const possible_label = "Points possible"
+
+pub fn adjustment_headings() -> List<Text> {
+  labels = Kind.all.map(kind => kind.label) + [correction_label]
+  labels.map(label => "{adjustment_prefix} {label}")
+}
+
 // The byte-order mark makes Excel read Arabic names correctly.
 fn as_csv(rows: [List<Text>]) -> Text {
   var writer = csv.Writer.for_people(',')
@@ -54,13 +61,13 @@ fn gradebook_rows(conversion: Conversion) -> List<List<Text>> {
 
   claim every i, each in conversion.transcripts { shows_each_amount(result[2 + i][2..], each) }
 
-  labels = Kind.all.map(kind => kind.label) + [correction_label]
   var header: List<Text> = ["id", "name"]
   for section in conversion.plan.sections {
     header += section.category.assignments.map(assignment => assignment.name)
   }
 
-  header += labels.map(label => "{adjustment_prefix} {label}")
+  labels = adjustment_headings()
+  header += labels
   [header, possible_row(conversion.plan, labels.size)] + conversion.transcripts.map(gradebook_row)
 }
 
@@ -72,7 +79,7 @@ fn possible_row(plan: Plan, adjustment_count: Size) -> List<Text> {
   proof sum_of_flat_map(plan.sections, section => section.points, points => points)
   prove possible.sum() == plan.total
   prove cells.sum(cell => cell.to_int() else 0) == possible.sum()
-  row: List<Text> = ["", "Points possible"]
+  row: List<Text> = ["", possible_label]
   row + cells
 }
 
