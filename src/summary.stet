@@ -11,13 +11,16 @@ pub fn of(conversion: Conversion) -> Text {
   students = conversion.transcripts.size.with_noun("student", "students")
   opening = "Moved {students} to a course of {conversion.plan.total} points, "
     + "of which {conversion.pass_line()} pass."
-  warnings = [
+  prose.paragraphs([opening, weights(conversion.plan), changes(conversion)] + warnings(conversion))
+}
+
+pub fn warnings(conversion: Conversion) -> List<Text> {
+  [
     bent_weights(conversion),
     odd_weights(conversion.plan),
     extra_credit(conversion),
     added_apostrophes(conversion),
   ].filter_map(each => each)
-  prose.paragraphs([opening, weights(conversion.plan), changes(conversion)] + warnings)
 }
 
 fn weights(plan: Plan) -> Text {
@@ -65,7 +68,7 @@ fn verdict(comparisons: [Comparison]) -> Text {
   "Without adjustments, the standing of {students} would change. With them, nobody's does."
 }
 
-fn in_words(stage: Standing) -> Text {
+pub fn in_words(stage: Standing) -> Text {
   percent = stage.percent else return stage.outcome.label
   "{stage.outcome.label} {percent}%"
 }
