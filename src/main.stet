@@ -1,4 +1,4 @@
-// to-points GRADEBOOK --total POINTS --pass PERCENT --out FOLDER
+// to-points GRADEBOOK --total POINTS --pass PERCENT --out FOLDER [--update FILE]
 //
 // This is the only module that touches files. The rest turn bytes into text.
 import cli
@@ -8,14 +8,18 @@ import io
 import system
 import ./by_hand
 import ./conversion { Conversion, DifferingResult, ResultsDiffer }
+import ./course { Course }
 import ./pass_option
 import ./plan { Total, TotalTooSmall }
+import ./platform
 import ./reading
-import ./sheet { Problem, Sheet }
+import ./sheet { Problem, Problems }
 import ./standing
 import ./summary
 import ./tables
 import ./transcript { PassMark }
+import ./update
+import ./update_summary
 
 // Moves a weighted gradebook into points, without changing anyone's pass or fail.
 data Options {
@@ -23,6 +27,7 @@ data Options {
   total: Total,         // what the assignments' points add up to
   pass_mark: Text,      // the lowest percentage that passes, such as 60% (0 to 100)
   out: cli.File,        // a new folder for the results
+  update: cli.File?,    // the platform's gradebook, as teachers have since filled it in
 }
 
 Options is cli.Cli {
@@ -30,25 +35,56 @@ Options is cli.Cli {
   total as "--total POINTS"
   pass_mark as "--pass PERCENT"
   out as "--out FOLDER"
+  update as "--update FILE"
 }
 
-fn read_sheet(folder: Path, name: Str, known_heading: Str) -> Sheet {
-  sheet.read(name, io.read("{folder}/{name}"), known_heading)
+// A GRADEBOOK folder, with the two files that an update passes on as they are.
+data Recorded { course: Course, categories_file: List<u8>, assignments_file: List<u8> }
+
+// `next_gradebook` has the files that an update adds, by name.
+data Results { converted: Conversion, summary: Text, next_gradebook: List<(Text, List<u8>)> = [] }
+
+fn read_recorded(folder: Path) -> Recorded {
+  categories_file = io.read("{folder}/categories.csv")
+  categories = sheet.read("categories.csv", categories_file, "category")
+  assignments_file = io.read("{folder}/assignments.csv")
+  assignments = sheet.read("assignments.csv", assignments_file, "assignment")
+  scores = sheet.read("scores.csv", io.read("{folder}/scores.csv"), "id")
+
+  Recorded {
+    course: reading.read(categories, assignments, scores),
+    categories_file,
+    assignments_file,
+  }
 }
 
-fn convert(options: Options, pass_mark: PassMark) -> Conversion {
-  folder = options.gradebook.path()
-  course = reading.read(
-    read_sheet(folder, "categories.csv", "category"),
-    read_sheet(folder, "assignments.csv", "assignment"),
-    read_sheet(folder, "scores.csv", "id"),
+fn work_out(options: Options, pass_mark: PassMark) -> Results {
+  recorded = read_recorded(options.gradebook.path())
+  converted = conversion.convert(recorded.course, options.total, pass_mark)
+  if options.update is some(file) { return updated(recorded, converted, file) }
+
+  Results { summary: summary.of(converted), converted }
+}
+
+fn updated(recorded: Recorded, was: Conversion, file: cli.File) -> Results {
+  students = update.apply(
+    recorded.course.students,
+    platform.read(sheet.read(file.text(), io.read(file.path()), "id"), was.plan),
   )
 
-  conversion.convert(course, options.total, pass_mark)
+  now = conversion.convert(Course { ..recorded.course, students }, was.plan.total, was.pass_mark)
+  next_gradebook: List<(Text, List<u8>)> = [
+    ("categories.csv", recorded.categories_file),
+    ("assignments.csv", recorded.assignments_file),
+    ("scores.csv", tables.scores(now).into_bytes()),
+  ]
+
+  Results { summary: update_summary.of(was, now), converted: now, next_gradebook }
 }
 
 // The folder appears whole or not at all, and never replaces one that teachers may have edited.
-fn save(out: Path, converted: Conversion) {
+fn save(out: Path, results: Results) {
+  converted = results.converted
   options = system.TreeOptions { max_total_bytes: Size.largest(), allow_empty_target: true }
   file_trees.save_tree_with(out, options, tree => {
     tree.add_file("gradebook.csv", add => add(tables.gradebook(converted)))
@@ -56,6 +92,7 @@ fn save(out: Path, converted: Conversion) {
     tree.add_file("adjustments.csv", add => add(tables.adjustments(converted)))
     tree.add_file("standings.csv", add => add(tables.standings(converted)))
     tree.add_file("by-hand.txt", add => add(by_hand.policies(converted)))
+    for (name, contents) in results.next_gradebook { tree.add_file(name, add => add(contents)) }
   })
 }
 
@@ -80,9 +117,13 @@ fn main() -> u8 {
     return report_error(2, e.describe(options.pass_mark))
   }
 
-  converted = convert(options, pass_mark) catch e {
+  results = work_out(options, pass_mark) catch e {
     return match e {
       Problem(problem) => report_error(1, problem.describe())
+      Problems(problems) => {
+        for problem in problems.all { _ = report_error(1, problem.describe()) }
+        1
+      }
       TotalTooSmall(small) => report_error(
         1,
         "--total must be at least {small.needed}, to give a point to each assignment that counts",
@@ -95,7 +136,7 @@ fn main() -> u8 {
     }
   }
 
-  save(options.out.path(), converted) catch e {
+  save(options.out.path(), results) catch e {
     return match e {
       error.Error { code: "exists", .. } =>
         report_error(3, "{options.out.text()} already exists, so choose a new folder for --out")
@@ -103,7 +144,7 @@ fn main() -> u8 {
     }
   }
 
-  Console.print(summary.of(converted))
+  Console.print(results.summary)
   Console.print("Saved in {options.out.text()}. Teachers should read by-hand.txt there.")
   0
 }

@@ -598,3 +598,195 @@ test "a damaged file is converted or refused, and never crashes" (
     expect code == if read_file("new/gradebook.csv") is none { 1 } else { 0 }
   })
 }
+
+const updating = "old --total 100 --pass 60 --update e.csv --out new"
+
+const midterm_scores = """
+  id,name,Q1,Q2,Q3,Exam,result
+  001,Amal,9,8,,,pass
+  002,Omar,missing,5,,,fail
+  003,Rana,EX,7,,,pass
+  """
+
+const filled_in = """
+  id,name,Q1,Q2,Q3,Exam,Adjustment: excused work,Adjustment: awaiting a grade,Adjustment: dropped score,Adjustment: keeps pass or fail
+  ,Points possible,7,7,6,80,0,0,0,0
+  001,Amal,6.3,5.95,6,72,0.00,77.40,0.70,0.00
+  002,Omar,EX,3.50,,52,0.00,43.00,3.50,0.00
+  003,Rana,,4.90,0,40,4.90,60.20,0.00,0.00
+  004,Hiba,EX,EX,,,,,,
+  """
+
+// Replaces the example with a course that's half graded, and puts the platform's file in e.csv.
+fn with_midterm(platform_file: Str, scene: fn()) {
+  with_example(() => {
+    write_file("old/categories.csv", "category,weight,drop\nQuizzes,20,1\nFinal,80,0\n")
+    write_file(
+      "old/assignments.csv",
+      "assignment,category,out of\nQ1,Quizzes,10\nQ2,Quizzes,10\nQ3,Quizzes,10\nExam,Final,100\n",
+    )
+    write_file("old/scores.csv", midterm_scores)
+    write_file("e.csv", platform_file)
+    scene()
+  })
+}
+
+test "an update says what changed, and saves the next update's gradebook" with scenarios {
+  with_midterm(filled_in, () => {
+    expect run_command(updating) == CommandResult {
+      exit_code: 0,
+      stdout: """
+        Updated 4 students, with 5 new scores.
+
+        These marks changed.
+
+            id   was  now  assignment
+            001  8    8.5  Q2
+            002  0    EX   Q1
+
+        These standings changed.
+
+            id   was          now          name
+            002  fail 50.00%  pass 62.00%  Omar
+            003  pass 70.00%  fail 54.00%  Rana
+            004  new          no grade     Hiba
+
+        Saved in new. Teachers should read by-hand.txt there.
+
+        """,
+    }
+
+    expect lines_of("scores.csv") == [
+      "id,name,Q1,Q2,Q3,Exam",
+      "001,Amal,9,8.5,10,90",
+      "002,Omar,EX,5,,65",
+      "003,Rana,EX,7,0,50",
+      "004,Hiba,EX,EX,,",
+    ]
+    for name in ["categories.csv", "assignments.csv"] {
+      expect read_file("new/{name}") == read_file("old/{name}")
+    }
+  })
+}
+
+test "an untouched update and a plain run both write an update's files again" with scenarios {
+  with_midterm(filled_in, () => {
+    expect run_command(updating).exit_code == 0
+    expect run_command("new --total 100 --pass 60 --update new/gradebook.csv --out w2").stdout
+      == "Updated 4 students, with 0 new scores.\n\nSaved in w2. Teachers should read by-hand.txt there.\n"
+    expect run_command("w2 --total 100 --pass 60 --out plain").stdout == """
+      Moved 4 students to a course of 100 points, of which 60.00 pass.
+
+          weight     now  points  category
+          20.00%  20.00%      20  Quizzes
+          80.00%  80.00%      80  Final
+
+      Without adjustments, the standing of 2 students would change. With them, nobody's does.
+
+          id   before       unadjusted   after        why (in points)
+          002  pass 62.00%  fail 55.50%  pass 62.00%  Omar: excused work would count as zero (-3.50); work awaiting a grade would count as zero (-3.00)
+          004  no grade     fail 0.00%   no grade     Hiba: nothing is graded yet, so the total is held at the pass mark
+
+      Saved in plain. Teachers should read by-hand.txt there.
+
+      """
+
+    expect read_file("w2/scores.csv") == read_file("new/scores.csv")
+    expect read_file("plain/scores.csv") is none
+    for name in ["gradebook.csv", "points.csv", "adjustments.csv", "standings.csv", "by-hand.txt"] {
+      expect read_file("w2/{name}") == read_file("new/{name}")
+      expect read_file("plain/{name}") == read_file("new/{name}")
+    }
+  })
+}
+
+test "rounding in an update takes nobody across the pass mark" with scenarios {
+  with_example(() => {
+    write_file("old/categories.csv", "category,weight,drop\nLabs,100,0\n")
+    write_file(
+      "old/assignments.csv",
+      "assignment,category,out of\nL1,Labs,10\nL2,Labs,10\nL3,Labs,10\n",
+    )
+    write_file(
+      "old/scores.csv",
+      "id,name,L1,L2,L3\na,Amal,,,\nb,Omar,5.99,6,6\nc,Rana,6.01,6.01,5.98\n",
+    )
+    write_file(
+      "e.csv",
+      """
+        id,name,L1,L2,L3
+        ,Points possible,3,3,3
+        a,Amal,1,2.2,2.2
+        b,Omar,1.80,1.80,1.80
+        c,Rana,1.80,1.80,1.79
+        """,
+    )
+    expect run_command("old --total 9 --pass 60 --update e.csv --out new").stdout == """
+      Updated 3 students, with 3 new scores.
+
+      These standings changed.
+
+          id  was       now          name
+          a   no grade  pass 60.00%  Amal
+
+      Saved in new. Teachers should read by-hand.txt there.
+
+      """
+  })
+}
+
+test "an update matches names with or without their apostrophes, and records them with none"
+    with scenarios {
+  with_example(() => {
+    write_file("old/categories.csv", "category,weight,drop\nQuizzes,20,0\nFinal,80,0\n")
+    write_file(
+      "old/assignments.csv",
+      "assignment,category,out of\n@media,Quizzes,10\nExam,Final,100\n",
+    )
+    write_file(
+      "old/scores.csv",
+      "id,name,@media,Exam\n@amal,Amal,9,\n@omar,Omar,EX,55\nc,Rana,7,70\n",
+    )
+    write_file(
+      "e.csv",
+      """
+        name,id,EXAM,'@media
+        Points possible,,80,20
+        Rana S.,C,pending,14
+        Omar,@omar,44,17
+        Amal,'@amal,84,18
+        """,
+    )
+    expect run_command(updating).stdout == """
+      Updated 3 students, with 1 new score.
+
+      These marks changed.
+
+          id     was  now      assignment
+          @omar  EX   8.5      @media
+          c      70   pending  Exam
+
+      These standings changed.
+
+          id     was          now          name
+          @omar  fail 55.00%  pass 61.00%  Omar
+
+      Check: these scores are above full marks, and were kept as extra credit.
+
+          id     score       assignment
+          @amal  105 of 100  Exam
+
+      Check: gradebook.csv has a ' in front of these, so that a spreadsheet won't run them. Remove it before importing.
+
+          kind        written as
+          assignment  '@media
+          id          '@amal
+          id          '@omar
+
+      Saved in new. Teachers should read by-hand.txt there.
+
+      """
+    expect lines_of("scores.csv")
+      == ["id,name,@media,Exam", "@amal,Amal,9,105", "@omar,Omar,8.5,55", "c,Rana,7,"]
+  })
+}

@@ -1,7 +1,7 @@
 // Writes the new gradebook and the tables that explain it, as CSV.
 import csv
 import ./conversion { Conversion }
-import ./course { adjustment_prefix }
+import ./course { Mark, adjustment_prefix }
 import ./lines { Adjustment, Basis, Kind, Line, Points }
 import ./plan { Plan }
 import ./standing { Standing }
@@ -149,6 +149,29 @@ pub fn points(conversion: Conversion) -> Text {
   }
 
   as_csv(rows)
+}
+
+// The next update reads this, so its ids and names are written exactly, with no ' added.
+pub fn scores(conversion: Conversion) -> Text {
+  assignments = conversion.plan.assignments()
+  header: List<Text> = ["id", "name"] + assignments.map(assignment => assignment.name)
+
+  var text: Text = "\u{feff}"
+  csv.add_exact_row(edit text, header, ',')
+  for each in conversion.transcripts {
+    marks = assignments.map(assignment => mark_cell(each.student.mark(assignment)))
+    csv.add_exact_row(edit text, [each.student.id, each.student.name] + marks, ',')
+  }
+
+  text
+}
+
+fn mark_cell(mark: Mark) -> Text {
+  match mark {
+    :score(score) => course.plain(score)
+    :excused => "EX"
+    :awaiting => ""
+  }
 }
 
 pub fn standings(conversion: Conversion) -> Text {
