@@ -790,3 +790,93 @@ test "an update matches names with or without their apostrophes, and records the
       == ["id,name,@media,Exam", "@amal,Amal,9,105", "@omar,Omar,8.5,55", "c,Rana,7,"]
   })
 }
+
+// Returns each line of a refusal, without its advice.
+fn refusal_of_update() -> List<Text> {
+  ran = run_command(updating)
+  expect ran.exit_code == 1 and ran.stdout == ""
+  expect read_file("new/gradebook.csv") is none and read_file("new/scores.csv") is none
+  ran.stderr.lines().map(line => copy line.cut(';').0)
+}
+
+const midterm_top = "id,name,Q1,Q2,Q3,Exam\n,Points possible,7,7,6,80\n"
+
+test "an update with unclear cells is refused, with a line for each" with scenarios {
+  with_midterm(
+    midterm_top + "001,Amal,,5.60,,\n002,Omar,0,3.50,4.125,\n003,Rana,0,4.90,,\n",
+    () => {
+      expect refusal_of_update() == [
+        `to-points: e.csv, row 3: student 001, under "Q1": the cell is empty, but a score is recorded`,
+        `to-points: e.csv, row 4: student 002, under "Q3": no allowed score earns "4.125"`,
+        `to-points: e.csv, row 5: student 003, under "Q1": the cell is 0, but the work is excused`,
+      ]
+    },
+  )
+}
+
+test "an update whose ids have lost their zeros is refused" with scenarios {
+  with_midterm(midterm_top + "1,Amal,6.3,5.6,,\n2,Omar,0,3.5,,\n3,Rana,,4.9,,\n", () => {
+    expect refusal_of_update() == [1, 2, 3].map(n => "to-points: e.csv: student 00{n} has no row")
+  })
+}
+
+test "an update with other point values is refused" with scenarios {
+  rows = "001,Amal,6.30,5.60,,70\n002,Omar,0,3.50,,\n003,Rana,,4.90,,\n"
+  with_midterm(midterm_top.replace("80", "100") + rows, () => {
+    expect refusal_of_update() == [
+      `to-points: e.csv, row 2: "Points possible" is "100" under "Exam", but --total gives it 80`,
+    ]
+  })
+}
+
+test "a listed result is checked against the recorded marks, and not the new ones" with scenarios {
+  with_midterm(filled_in, () => {
+    write_file("old/scores.csv", midterm_scores.replace("fail", "pass"))
+    expect refusal_of_update()
+      == ["to-points: student 002 is listed as a pass, but the scores give 50.00%"]
+  })
+}
+
+test "an update's file has to be readable" with scenarios {
+  with_example(() => {
+    expect run_command(updating)
+      == CommandResult { exit_code: 2, stderr: "to-points: e.csv: no such file or folder\n" }
+  })
+}
+
+test "whatever fails, an update's results are whole or absent" with scenarios {
+  with_midterm(filled_in, () => check_all_or_nothing(updating))
+}
+
+test "a damaged update is used or refused, and never crashes" (position: u16, new_byte: u8?)
+    with scenarios {
+  var damaged = copy filled_in.bytes
+  index = Int(position) % damaged.size
+  if new_byte is some(byte) { damaged[index] = byte } else { damaged.truncate(index) }
+
+  with_midterm("", () => {
+    write_file("e.csv", damaged)
+    code = run_command(updating).exit_code
+    expect code == if read_file("new/gradebook.csv") is none { 1 } else { 0 }
+  })
+}
+
+test "any id, name and assignment comes through two updates as it was recorded" (
+  first: Piece,
+  rest: List<Piece>,
+) with scenarios {
+  name = first.spelling + rest.map(piece => piece.spelling).join("")
+  marks: List<List<Text>> = [["id", "name", name, "Exam"], [name, name, "5.0001", "EX"]]
+  with_quiz_and_exam("", () => {
+    write_sheet("assignments.csv", [
+      ["assignment", "category", "out of"],
+      [name, "Quizzes", "10"],
+      ["Exam", "Final", "100"],
+    ])
+    write_sheet("scores.csv", marks)
+    expect run_command("old --total 100 --pass 60 --out w0").stderr == ""
+    expect run_command("old --total 100 --pass 60 --update w0/gradebook.csv --out w1").stderr == ""
+    expect run_command("w1 --total 100 --pass 60 --update w1/gradebook.csv --out new").stderr == ""
+    expect rows_of("scores.csv") == marks
+  })
+}
