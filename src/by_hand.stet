@@ -25,12 +25,21 @@ fn introduction(conversion: Conversion) -> Text {
     POLICIES TO APPLY BY HAND
 
     The platform only adds up points, so the adjustments are right for today's
-    scores and won't update themselves. To have them worked out again, keep the
-    old gradebook's three files up to date and run to-points into a new folder.
+    scores and won't update themselves. To have them all worked out again, save the
+    platform's gradebook as a "CSV UTF-8" FILE, shaped like gradebook.csv, and run:
+
+        to-points GRADEBOOK --total {conversion.plan.total} --pass {conversion.pass_mark}% --update FILE --out NEW
+
+    GRADEBOOK is the last update's folder, or the old gradebook's the first time.
+    Import NEW/gradebook.csv, and keep NEW for the next update. In FILE, write EX
+    for newly excused work, missing for work that was never handed in, and pending
+    to take a grade back. An empty cell leaves excused or awaiting work as it was.
+    The update replaces any adjustments that you made by the policies below. It
+    refuses a FILE whose assignments or point values aren't those in points.csv.
 
     Below, a student's "average" in a category is the sum of their scores as they
     were marked, divided by the sum of what those were out of, on graded work that
-    isn't dropped. Keep a record of those scores, since the platform's points can
+    isn't dropped. Use the scores in scores.csv, since the platform's points can
     give another answer. Their "grade" is the weighted mean of the averages that
     they have, and stands in for any that they don't. If they have no grade either,
     use the pass mark, {conversion.pass_mark}%, but don't record that as a pass.
@@ -87,6 +96,7 @@ fn excused() -> Text? {
     Excused work, and students who join late
     Leave the score empty, and add the assignment's points x the student's average
     to "Adjustment: excused work". Work it out again whenever that average changes.
+    Write EX in that cell for the next --update, or it won't be recorded as excused.
     Today's credits are in adjustments.csv.
     """
 }

@@ -50,3 +50,10 @@ test "a teacher is told how to get the same adjustments again" {
   expect text.contains("If they have no grade either, use the pass mark, 60.00%")
   expect text.contains("takes the total to 6.00 for a pass, or 5.99 for a fail")
 }
+
+test "a teacher is told to use --update, and not to keep two gradebooks" {
+  text = policies_for(0, [:score(2), :score(10), :awaiting]).words().list().join(" ")
+  expect text.contains("to-points GRADEBOOK --total 10 --pass 60.00% --update FILE --out NEW")
+  expect text.contains("Write EX in that cell for the next --update")
+  expect not text.contains("three files up to date") and not text.contains("Keep a record")
+}
