@@ -1,7 +1,8 @@
 #!/usr/bin/env python3
 """Runs $PROGRAM on random courses and on a large one, and checks what it writes and prints.
 
-The old gradebook is modeled here in exact fractions, and the platform by adding up each row.
+The old gradebook is modeled here in exact fractions, and the platform by adding up each row. Some
+of the courses then go through updates, in which teachers fill in and change cells at random.
 """
 import csv
 import math
@@ -17,6 +18,7 @@ from pathlib import Path
 Category = namedtuple("Category", "name weight drops")
 Assignment = namedtuple("Assignment", "name category out_of")
 UNGRADED = {"EX": "excused work", "": "awaiting a grade", "pending": "awaiting a grade"}
+WORDS = {"EX": "EX", "excused": "EX", "pending": "pending", "missing": Fraction(0)}
 CAUSES = {
     "excused work": "excused work would count as zero",
     "awaiting a grade": "work awaiting a grade would count as zero",
@@ -284,6 +286,12 @@ def check_teacher_can_grade(policies, categories, total, pass_mark):
         assert [Fraction(target) for target in targets] == [line, line - Fraction(1, 100)]
 
 
+def run(folder, total, pass_mark, out, *more):
+    sign = "%" if 0 < 100 * pass_mark <= 1 else ""
+    options = ["--total", str(total), "--pass", as_text(100 * pass_mark) + sign, "--out", out, *more]
+    return subprocess.check_output([os.environ["PROGRAM"], folder, *options], encoding="utf-8")
+
+
 def check_course(folder, categories, assignments, students, total, pass_mark):
     folder.mkdir()
     write(folder / "categories.csv", [["category", "weight", "drop"], *categories])
@@ -293,11 +301,10 @@ def check_course(folder, categories, assignments, students, total, pass_mark):
           + [[i, f"طالب, {i}", *marks.values()] for i, marks in enumerate(students)])
 
     out = folder / "new"
-    sign = "%" if 0 < 100 * pass_mark <= 1 else ""
-    options = ["--total", str(total), "--pass", as_text(100 * pass_mark) + sign, "--out", out]
-    command = [os.environ["PROGRAM"], folder, *options]
-    printed = subprocess.check_output(command, encoding="utf-8")
+    check_results(out, run(folder, total, pass_mark, out), categories, assignments, students, total, pass_mark)
 
+
+def check_results(out, printed, categories, assignments, students, total, pass_mark):
     possible, *rows = read(out / "gradebook.csv")
     worth = point_values(categories, assignments, total)
     assert list(possible.items())[2:2 + len(worth)] == [(a.name, str(worth[a])) for a in worth]
@@ -324,6 +331,98 @@ def check_course(folder, categories, assignments, students, total, pass_mark):
     check_teacher_can_grade(policies, categories, total, pass_mark)
 
 
+def mark_after(mark, cell, out_of, points):
+    """Returns what a cell of the platform's gradebook makes of a mark, or None if it's unclear."""
+    if cell == "":
+        return mark if mark in UNGRADED else None
+    if cell in WORDS:
+        return WORDS[cell]
+    number = Fraction(cell)
+    if mark not in UNGRADED and nearest(mark / out_of * points) == number:
+        return mark
+    if number == 0:
+        return None if mark == "EX" else number
+    exact = number / points * out_of / SMALLEST
+    for rounding in [math.ceil, math.floor]:
+        if nearest(rounding(exact) * SMALLEST / out_of * points) == number:
+            seen[rounding.__name__] += 1
+            return rounding(exact) * SMALLEST
+    return None
+
+
+def fill_in(rng, row, marks, worth):
+    """Changes some of a row's cells as a teacher might, and returns the student's new marks."""
+    updated = dict(marks)
+    for a, points in worth.items():
+        if rng.random() < 0.3:
+            number = as_text(Fraction(rng.randint(0, 105 * points), 100))
+            cell = rng.choice([number] * 8 + ["", "0", *WORDS])
+            mark = mark_after(marks[a], cell, a.out_of, points)
+            if mark is not None:
+                row[a.name], updated[a] = cell, mark
+    return updated
+
+
+def check_update_summary(printed, categories, worth, recorded, students, pass_mark):
+    def shown(mark):
+        return as_text(mark) or "pending"
+
+    def standing(marks):
+        grade = old_standing(categories, marks)[2]
+        if grade is None:
+            return "no grade"
+        return f"{'pass' if grade >= pass_mark else 'fail'} {float(rounded_down(100 * grade)):.2f}%"
+
+    new_scores, changed, moved = 0, [], []
+    for i, marks in enumerate(students):
+        is_new = i >= len(recorded)
+        for a in worth:
+            was = "pending" if is_new else shown(recorded[i][a])
+            if was == "pending" and marks[a] not in UNGRADED:
+                new_scores += 1
+            elif was != shown(marks[a]) and not is_new:
+                changed.append([str(i), was, shown(marks[a]), a.name])
+        was, now = "new" if is_new else standing(recorded[i]), standing(marks)
+        if was.split()[0] != now.split()[0]:
+            moved.append([str(i), was, now, f"طالب, {i}"])
+
+    plural = "s" * (new_scores != 1)
+    assert printed.startswith(f"Updated {len(students):,} students, with {new_scores:,} new score{plural}.\n")
+    assert table_after(printed, "These marks changed.") == changed
+    assert table_after(printed, "These standings changed.") == moved
+
+
+def check_update(rng, folder, last_out, categories, assignments, recorded, total, pass_mark):
+    """Updates `folder` from a filled-in copy of the last gradebook.csv. Returns the new folder and marks."""
+    worth = point_values(categories, assignments, total)
+    possible, *rows = read(last_out / "gradebook.csv")
+    students = [fill_in(rng, row, marks, worth) for row, marks in zip(rows, recorded)]
+    rows.append({**dict.fromkeys(possible, ""), "id": len(rows), "name": f"طالب, {len(rows)}"})
+    students.append(fill_in(rng, rows[-1], dict.fromkeys(assignments, ""), worth))
+
+    file, out, plain = folder / "platform.csv", folder / "updated", folder / "plain"
+    headings = rng.sample(list(possible), len(possible))
+    shuffled = rng.sample([possible, *rows], len(rows) + 1)
+    write(file, [headings] + [[row[heading] for heading in headings] for row in shuffled])
+    printed = run(folder, total, pass_mark, out, "--update", file)
+    check_update_summary(printed, categories, worth, recorded, students, pass_mark)
+
+    # No score is lost, and each mark is recorded exactly.
+    saved = zip(rows, students, read(out / "gradebook.csv")[1:], read(out / "scores.csv"))
+    for row, marks, points, scores in saved:
+        for a in assignments:
+            assert scores[a.name] == ("" if marks[a] == "pending" else as_text(marks[a]))
+            if row[a.name] and row[a.name] not in WORDS:
+                assert Fraction(points[a.name]) == Fraction(row[a.name])
+
+    # The five files are a plain run's, so every rule of the move holds.
+    printed_plainly = run(out, total, pass_mark, plain)
+    assert all(path.read_bytes() == (out / path.name).read_bytes() for path in plain.iterdir())
+    assert re.findall("(?s)Check:.*Saved in", printed) == re.findall("(?s)Check:.*Saved in", printed_plainly)
+    check_results(out, printed_plainly, categories, assignments, students, total, pass_mark)
+    return out, students
+
+
 for seed in range(200):
     rng = random.Random(seed)
     pass_mark = rng.choice(PASS_MARKS) / 100
@@ -331,10 +430,17 @@ for seed in range(200):
     categories, assignments, students = draw_course(rng, rng.randint(1, 5), most, 30, pass_mark)
     total = max(len(assignments), rng.choice([1, len(assignments) + 3, 37, 100, 1000]))
     print("seed", seed)
-    check_course(Path(f"course-{seed}"), categories, assignments, students, total, pass_mark)
+    folder = Path(f"course-{seed}")
+    check_course(folder, categories, assignments, students, total, pass_mark)
+
+    # Only a large total makes a score round down.
+    last_out = folder / "new"
+    for _ in range(3 if seed < 40 or total == 1000 else 0):
+        folder, students = check_update(rng, folder, last_out, categories, assignments, students, total, pass_mark)
+        last_out = folder
 
 sixty = Fraction(60, 100)
 check_course(Path("large"), *draw_course(random.Random(0), 20, 20, 1000, sixty), 1_000_000, sixty)
 for case in ["raised", "lowered", "no grade", "held at a minimum", "dropped", "several causes",
-             "near the weights", "a larger total helps", "no total helps"]:
+             "near the weights", "a larger total helps", "no total helps", "ceil", "floor"]:
     assert seen[case] >= 20, (case, seen)
