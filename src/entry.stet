@@ -1,7 +1,8 @@
 // Turns what a teacher entered in one of the platform's cells back into a mark.
 import ./course { Amount, Assignment, Mark, max_amount }
 import ./fraction { Fraction }
-import ./lines { Points, earned_by }
+import ./lines { Line, Points, earned_by }
+import ./plan { Worth }
 import ./reading
 import ./sheet
 
@@ -15,8 +16,34 @@ pub fn parse(cell: Str) -> Entry {
   :number(Points.read(sheet.with_ascii_digits(cell)) else fail Unclear.not_a_score)
 }
 
+// A score, in an Amount's units, comes to `points`, to the nearest hundredth.
+spec fn earns(score: Int, points: Points, assignment: Assignment, worth: Int) -> Bool {
+  (2 * points.units - 1) * assignment.out_of.units <= 200 * worth * score
+    and 200 * worth * score < (2 * points.units + 1) * assignment.out_of.units
+}
+
 // Returns the mark that replaces `recorded`, for an assignment that's now `worth` whole points.
-pub fn Entry.mark(self, recorded: Mark, assignment: Assignment, worth: Size) -> Mark {
+pub fn Entry.mark(self, recorded: Mark, assignment: Assignment, worth: Worth) -> Mark {
+  claim if self is :word(mark) { succeeds and result == mark }
+  claim if self is :empty {
+    if recorded is :score(_) { fails } else { succeeds and result == recorded }
+  }
+
+  claim if self is :number(points) and succeeds {
+    result is :score(score) and earns(score.units, points, assignment, worth)
+  }
+
+  claim if self is :number(points) and recorded is :score(score) {
+    if earns(score.units, points, assignment, worth) { succeeds and result == recorded }
+  }
+
+  // Of the numbers that some score earns, only a 0 over excused work is refused.
+  claim every score: Amount {
+    if self is :number(points) and earns(score.units, points, assignment, worth) {
+      fails == (points == 0 and recorded is :excused)
+    }
+  }
+
   match (self, recorded) {
     (:word(mark), _) => mark
     (:empty, :score(_)) => fail Unclear.empty_over_score
@@ -29,7 +56,21 @@ pub fn Entry.mark(self, recorded: Mark, assignment: Assignment, worth: Size) -> 
 }
 
 // Rounding up comes first, so that points that are just on the pass mark don't fall under it.
-fn score_earning(points: Points, assignment: Assignment, worth: Size) -> Amount? {
+fn score_earning(points: Points, assignment: Assignment, worth: Worth) -> Amount? {
+  claim if result is some(score) { earns(score.units, points, assignment, worth) }
+  claim every score: Amount {
+    if earns(score.units, points, assignment, worth) { result is not none }
+  }
+
+  // It's points / worth x "out of" rounded up, or else one unit less if that doesn't earn them.
+  claim every up: Amount {
+    exact = points.units * assignment.out_of.units
+    if result is some(score) and 100 * worth * (up.units - 1) < exact <= 100 * worth * up.units {
+      score.units
+        == if earns(up.units, points, assignment, worth) { up.units } else { up.units - 1 }
+    }
+  }
+
   if points == 0 { return 0 }
   if points < 0 or points > earned_by(max_amount, assignment, worth) { return none }
 
@@ -38,5 +79,36 @@ fn score_earning(points: Points, assignment: Assignment, worth: Size) -> Amount?
   if earned_by(above, assignment, worth) == points { return above }
 
   below = Amount.units(share.floor_of(assignment.out_of.units))
+  prove above.units == below.units + 1
+  proof only_the_nearest_matter(below.units, points, assignment, worth)
   if earned_by(below, assignment, worth) == points { below } else { none }
+}
+
+// If any score earns the points, so does one of the two on either side of the exact score.
+proof fn only_the_nearest_matter(below: Int, points: Points, assignment: Assignment, worth: Worth) {
+  require 100 * worth * below <= points.units * assignment.out_of.units < 100 * worth * (below + 1)
+  claim every score: Amount {
+    if earns(score.units, points, assignment, worth) {
+      earns(below, points, assignment, worth) or earns(below + 1, points, assignment, worth)
+    }
+  }
+}
+
+// An update loses no score: the new gradebook shows the very number that was entered.
+pub proof fn a_number_keeps_its_points(points: Points, recorded: Mark, line: Line, worth: Worth) {
+  require line.worth == worth
+  require Entry.number(points).mark(recorded, line.assignment, worth) returns mark
+    and line.shows_what_was_earned(mark)
+
+  claim line.earned == points
+}
+
+// What the gradebook shows for a mark leaves that mark exactly as it was, so no number of updates
+// can make it drift.
+pub proof fn an_untouched_cell_keeps_its_mark(recorded: Mark, line: Line, worth: Worth) {
+  require line.worth == worth and line.shows_what_was_earned(recorded)
+
+  spec untouched = if line.earned is some(points) { Entry.number(points) } else { Entry.empty }
+
+  claim if untouched.mark(recorded, line.assignment, worth) returns mark { mark == recorded }
 }

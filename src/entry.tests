@@ -1,7 +1,6 @@
 import ./course { OutOf }
-import ./plan { Total }
 
-fn mark_from(cell: Str, recorded: Mark = :awaiting, out_of: OutOf = 10, worth: Size = 3) -> Mark {
+fn mark_from(cell: Str, recorded: Mark = :awaiting, out_of: OutOf = 10, worth: Worth = 3) -> Mark {
   parse(cell).mark(recorded, Assignment { name: "Lab", out_of, position: 0 }, worth)
 }
 
@@ -57,7 +56,7 @@ test "the largest score can be entered, even if its points were rounded up" {
   expect mark_from("1e16", out_of: 0.0001, worth: 1_000_000) == :score(1_000_000)
 }
 
-test "whatever a score earns can be entered" (score: Amount, lab: Assignment, worth: Total) {
+test "whatever a score earns can be entered" (score: Amount, lab: Assignment, worth: Worth) {
   points = earned_by(score, lab, worth)
   expect parse("{points}").mark(:score(score), lab, worth) == :score(score)
   expect parse("{points}").mark(:awaiting, lab, worth) is :score(found)

@@ -5,6 +5,7 @@ import ./course { Assignment, Category, Number }
 pub const max_total = 1_000_000
 
 pub type Total = Int where 1 <= it <= max_total
+pub type Worth = Int where 0 <= it <= max_total
 
 // `points[i]` is the worth of `category.assignments[i]`.
 pub data Section { category: Category, points: List<Int> }

@@ -3,12 +3,12 @@ import unicode
 import ./course { Assignment }
 import ./lines { Points }
 import ./names { Names }
-import ./plan { Plan }
+import ./plan { Plan, Worth }
 import ./sheet { Problem, Row, Sheet }
 import ./tables { possible_label }
 
 // `index` is where this assignment's cell is in each row.
-pub data Column { index: Size, assignment: Assignment, worth: Size }
+pub data Column { index: Size, assignment: Assignment, worth: Worth }
 
 // `students` has only the students' rows. `columns` is in gradebook.csv's order.
 pub data Gradebook { students: Sheet, id_column: Size, name_column: Size, columns: List<Column> }
