@@ -68,8 +68,8 @@
   "Adjustment:" column but the four. A column with no heading is ignored if it's empty.
 - A cell that's neither a number nor one of the four words is unclear too.
 - A number that would become a score above 1,000,000 becomes 1,000,000, if that earns the same number.
-- An update's mistakes are reported in three rounds: the columns, the "Points possible" row, and then
-  the students and their cells.
+- An update stops at the first of these that has a mistake: the columns, the "Points possible" row, the
+  ids, and then the students who have no row together with the unclear cells.
 - A new student's scores count as new scores, and none of their marks is listed as changed.
 - An update's scores.csv has gradebook.csv's order, with 0 for `missing`, EX for excused work, and an
   empty cell for work awaiting a grade.

@@ -19,7 +19,7 @@ above 0 and at most 1: `0.6` could mean 60% or 0.6%, so it's refused.
 Every assignment that counts is worth at least a point. If that inflates small ones, it says by how
 much, and which `--total` would avoid it.
 
-It exits with 1 for a mistake in the gradebook or a total that's too small, 2 for a wrong option or a
+It exits with 1 for a mistake in either gradebook or a total that's too small, 2 for a wrong option or a
 file that can't be read, and 3 if the results can't be saved. If only the summary can't be printed,
 the results are saved, and it exits with 101, or 141 for a closed pipe.
 
@@ -58,7 +58,42 @@ A student with no grade has no result, so blank theirs, or fill in their scores.
 | keeps pass or fail | Only if the new point values would change the result: the least that takes the student back across the pass mark. It can be negative |
 
 A name, an id or a heading that a spreadsheet would run as a formula gets a `'` in front, so `@amal` is
-written as `'@amal`. The summary lists each assignment and id that got one. Remove it before importing.
+written as `'@amal`. One can also be inside an id, wherever a formula could start, so `b;=c` is written
+as `b;'=c`. The summary lists each assignment and id that got one. Remove it before importing.
+
+## Updating the adjustments
+Adjustments go stale with each new grade. To work them out again, save the platform's gradebook, shaped
+like gradebook.csv, and pass it to `--update`:
+
+    tmp/to-points example --total 100 --pass 60% --update week7.csv --out tmp/week7
+    tmp/to-points tmp/week7 --total 100 --pass 60% --update week8.csv --out tmp/week8
+
+`--out` gets the five files for the updated marks. It also gets categories.csv, assignments.csv and the
+updated scores.csv, so it's the folder to give the next update. Those three have no `'` added, so a
+spreadsheet may run a name in them that looks like a formula. Any `result` is checked against the
+recorded marks, and isn't carried forward.
+
+Columns and students may come in any order, and with or without a `'` that gradebook.csv added. The four
+adjustment columns are ignored, and may be absent. Recorded names stay. An unknown id is a new student,
+who goes at the end, and whose work starts out awaiting a grade.
+
+| A cell that has | Does this |
+|-|-|
+| what the recorded score earns | Keeps that score exactly as it was marked |
+| another number | Records number / points x "out of", rounded up to four decimal places, or down if only that earns the same number |
+| `EX`, `excused`, `pending` or `missing` | The same as in scores.csv |
+| nothing | Leaves excused or awaiting work as it was |
+
+It refuses these, names what's at fault, and writes nothing:
+- An unknown, repeated or absent column, a repeated student, or an id or a heading that could match two.
+- A "Points possible" row that's absent, or differs from what `--total` gives an assignment.
+- A recorded student who has no row. A spreadsheet may have turned 001 into 1.
+- An empty cell over a recorded score, a 0 over excused work (write `EX` or `missing`), or a number that
+  no allowed score earns, such as 4.125.
+
+The summary counts the new scores, which are those for work that was awaiting a grade. It lists every
+other change to a recorded student's marks, and the standing of each student who is new or has moved
+between pass, fail and no grade.
 
 [NOTES.md](NOTES.md) has how the two systems grade, and the other rules.
 
@@ -99,7 +134,17 @@ Proved, of every conversion that finishes, starting from the scores as they were
 - **Why.** The amounts add up to the earned points less the current grade, in points to the nearest
   hundredth.
 
+Proved of each cell of an update, once it has been read and matched to a recorded mark:
+- **No score is lost.** A number that's accepted becomes a score that earns just that number. A number
+  that's scaled back is rounded as above. Of the numbers that an allowed score earns,
+  only a 0 over excused work is refused.
+- **An untouched cell keeps its mark.** What a score earns keeps that score exactly, and an empty cell
+  keeps excused or awaiting work. An empty cell over a score is refused.
+
 Only tested:
+- The rest of an update: reading its cells, matching students and columns, putting each mark in its
+  place, the other refusals, the summary, and that scores.csv reads back as the same marks. So it's only
+  tested that its five files are those of a plain run on its folder.
 - That the command uses the pass mark that it read, and the words of each refusal.
 - That a line is printed for each student whom the check on listed results picks out.
 - Reading the files, and that a conversion finishes and isn't refused for a `result` that agrees.
@@ -114,7 +159,8 @@ Only tested:
 
 test/model.py works out the grades, the point values and the adjustments separately, in exact
 fractions, for 200 random courses with various pass marks and a large one. It checks the written files
-and the summary against those.
+and the summary against those. It also takes over 40 of the courses through three updates each.
 
 10,000 students with 200 assignments each take about 2 seconds and 1 GB of memory, or twice that if
-nearly all of the work is awaiting a grade.
+nearly all of the work is awaiting a grade. An update that changes every one of those scores takes
+about 2 seconds and 1.5 GB.
