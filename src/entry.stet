@@ -37,6 +37,10 @@ pub fn Entry.mark(self, recorded: Mark, assignment: Assignment, worth: Worth) ->
     if earns(score.units, points, assignment, worth) { succeeds and result == recorded }
   }
 
+  claim if self is :number(points) and succeeds and result != recorded {
+    result is :score(score) and score_earning(points, assignment, worth) == score
+  }
+
   // Of the numbers that some score earns, only a 0 over excused work is refused.
   claim every score: Amount {
     if self is :number(points) and earns(score.units, points, assignment, worth) {
@@ -74,6 +78,7 @@ fn score_earning(points: Points, assignment: Assignment, worth: Worth) -> Amount
   if points == 0 { return 0 }
   if points < 0 or points > earned_by(max_amount, assignment, worth) { return none }
 
+  // The largest score's points may have been rounded up, and then they scale back to just past it.
   share = Fraction(points.units, 100 * worth)
   above = Amount.units(min(share.ceil_of(assignment.out_of.units), max_amount.units))
   if earned_by(above, assignment, worth) == points { return above }
