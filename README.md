@@ -162,5 +162,4 @@ fractions, for 200 random courses with various pass marks and a large one. It ch
 and the summary against those. It also takes over 40 of the courses through three updates each.
 
 10,000 students with 200 assignments each take about 2 seconds and 1 GB of memory, or twice that if
-nearly all of the work is awaiting a grade. An update that changes every one of those scores takes
-about 2 seconds and 1.5 GB.
+nearly all of the work is awaiting a grade. An update of that size takes up to 3 seconds and 1.5 GB.
