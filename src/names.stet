@@ -28,7 +28,8 @@ pub fn Names.matching(self, cell: Str) -> List<Size> {
     .map(name => name.index)
 }
 
-fn bare(key: Str) -> Text { key.replace("'", "") }
+// A key is trimmed already, but an apostrophe in front can have kept a tab or a line break in it.
+fn bare(key: Str) -> Text { unicode.trim(key.replace("'", "")) }
 
 fn is_subsequence(part: Str, whole: Str) -> Bool {
   var found = 0

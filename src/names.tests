@@ -17,6 +17,10 @@ test "one name can be written as another was recorded" {
   expect names.matching("'@a") == [0, 1]
 }
 
+test "an apostrophe can be in front of a line break" {
+  expect Names(["\na"]).matching("'\na") == [0]
+}
+
 test "any name matches itself, as recorded and as written" (name: Text) {
   names = Names([name])
   expect names.matching(name) == [0] and names.matching(tables.as_written(name)) == [0]
