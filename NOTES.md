@@ -1,11 +1,12 @@
 # Notes
 
 ## Open questions
-1. **What should `--update` make of a new 0 on an assignment that's worth 0 points?** Every score earns
-   0 there, so number / points gives no answer. It's recorded as a score of 0, which changes no grade.
-   Any other number is refused, so the real score can only go in scores.csv.
-2. **Should a course that has both @a and '@a be updatable?** gradebook.csv writes the first as '@a,
-   which could match either, so even an untouched file is refused until one of them is renamed.
+1. **With `--cap-scores`, how should a teacher lower 12 of 10 to exactly full marks?** The cell already
+   shows the full points, so an update can't tell that from an untouched one, and rule 11 keeps the 12.
+   For now they change the score in scores.csv too, as by-hand.txt says.
+2. **Should `--update` without `--cap-scores` accept "Adjustment: extra credit"?** It's refused as an
+   unknown column, since nothing is to change without the option. To ignore it would take each capped
+   cell for a lowered score, and lose the extra credit.
 
 ## Rules that must always hold
 1. Nobody who is passing fails because of the move, and nobody who is failing passes.
@@ -18,9 +19,12 @@
 7. A pass mark that could be either a fraction or a percentage is never guessed at.
 8. A run that's refused for its listed results names every student who differs, and nobody else.
 9. Every id and assignment name in gradebook.csv is as it was read, or the summary lists it.
-10. An update loses no score: every score in its file has the same points in the new gradebook.csv.
-11. A cell that nobody touched keeps its mark exactly, however many updates follow.
+10. An update loses no score: every score in its file has the same points in the new gradebook.csv. With
+    `--cap-scores`, any of them above the assignment's points are in the extra credit column.
+11. A cell that nobody touched keeps its mark exactly, however many updates follow. So does a capped one.
 12. An update's five files are just what a plain run on its folder would write.
+13. With `--cap-scores`, no score in gradebook.csv is above its assignment's points.
+14. `--cap-scores` changes nobody's total, and no other adjustment.
 
 ## Other rules
 - The current gradebook grades a category as the points scored out of the points possible, after
@@ -46,6 +50,10 @@
 - Weights that don't add up to 100 are taken as proportions, with a warning.
 - A category with no weight is worth 0 points. One with no assignments is refused.
 - A score above full marks is kept as extra credit, with a warning.
+- `--cap-scores` cuts a score only if it earns more than the points once it's rounded, so the warning
+  can list one that wasn't cut.
+- In adjustments.csv, a score's "extra credit" row follows its "dropped score" row, if it has both. In
+  "why", extra credit comes after dropped scores and before rounding, unless it's zero.
 - Scores, weights and the total go up to 1,000,000, and scores and weights have up to 4 decimal
   places. That keeps the points within 64 bits.
 - `--pass 0.595` is refused for its third decimal place, so its message doesn't give two readings.
@@ -65,7 +73,9 @@
 - The "Points possible" row has that name and no id, and can be anywhere. A second one is refused, and
   so is any other row with no id.
 - An update's file needs its name column. A result column is unknown there, and so is any
-  "Adjustment:" column but the four. A column with no heading is ignored if it's empty.
+  "Adjustment:" column that this run wouldn't write. A column with no heading is ignored if it's empty.
+- An update with `--cap-scores` also takes a file that was written without it. A number above the
+  points is recorded in full, and then cut like any other score.
 - A cell that's neither a number nor one of the four words is unclear too.
 - A number that would become a score above 1,000,000 becomes 1,000,000, if that earns the same number.
 - An update stops at the first of these that has a mistake: the columns, the "Points possible" row, the
