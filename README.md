@@ -91,6 +91,12 @@ It refuses these, names what's at fault, and writes nothing:
 - An empty cell over a recorded score, a 0 over excused work (write `EX` or `missing`), or a number that
   no allowed score earns, such as 4.125.
 
+On an assignment that's worth 0 points, a new 0 is a score of 0, and any other number is refused. A
+course with both `@a` and `'@a` needs one of them renamed before it can be updated.
+
+**Check how the platform exports ungraded work.** If it writes 0 there, an update turns work that's
+awaiting a grade into real zeros. Empty those cells first, or write `pending`.
+
 The summary counts the new scores, which are those for work that was awaiting a grade. It lists every
 other change to a recorded student's marks, and the standing of each student who is new or has moved
 between pass, fail and no grade.
