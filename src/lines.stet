@@ -16,14 +16,23 @@ pub type Basis = category_average | course_grade | pass_mark
 
 pub data Adjustment { kind: Kind, points: Points, rate: Rate }
 
-// `worth` is the assignment's whole points. Work with no grade has nothing `earned`.
-pub data Line { assignment: Assignment, worth: Int, earned: Points?, adjustment: Adjustment? }
+// `worth` is the assignment's whole points. Work with no grade has nothing `earned`. `extra_credit`
+// is what a cap cut from `earned`, and a dropped score can have both that and an `adjustment`.
+pub data Line {
+  assignment: Assignment,
+  worth: Int,
+  earned: Points?,
+  adjustment: Adjustment?,
+  extra_credit: Points = 0,
+}
 
 pub fn Line.earned_points(self) -> Points { @earned else 0 }
 pub fn Line.adjusted_points(self) -> Points { @adjustment?.points else 0 }
 
 // All that the line adds to a total, in hundredths of a point.
-pub spec fn Line.total_units(self) -> Int { @earned_points().units + @adjusted_points().units }
+pub spec fn Line.total_units(self) -> Int {
+  @earned_points().units + @adjusted_points().units + @extra_credit.units
+}
 
 pub fn Line.adjusted_for(self, kind: Kind) -> Points {
   if @adjustment?.kind == kind { @adjusted_points() } else { 0 }
@@ -72,7 +81,7 @@ pub fn convert(
   is_dropped: Bool,
   rate: Rate,
 ) -> Line {
-  claim result.assignment == assignment and result.worth == worth
+  claim result.assignment == assignment and result.worth == worth and result.extra_credit == 0
   claim result.shows_what_was_earned(mark)
   claim result.is_labeled_for(mark, is_dropped)
   claim if mark is :excused | :awaiting { result.is_credited_at(rate.value.ratio()) }
@@ -92,6 +101,30 @@ pub fn convert(
     }
   }
 }
+
+// Just what was earned above the assignment's points has become extra credit.
+pub spec fn Line.is_capped_from(self, whole: Line) -> Bool {
+  @assignment == whole.assignment
+    and @worth == whole.worth
+    and @adjustment == whole.adjustment
+    and @total_units() == whole.total_units()
+    and match whole.earned {
+      some(earned) => @earned?.units == min(earned.units, 100 * @worth)
+      none => @earned is none
+    }
+}
+
+pub fn Line.cap(edit self) {
+  claim @is_capped_from(old self)
+
+  full = full_points(@worth)
+  if @earned is some(earned) and earned > full {
+    @extra_credit += earned - full
+    @earned = full
+  }
+}
+
+pub fn full_points(worth: Int) -> Points { Points.units(100 * worth) }
 
 pub fn earned_by(score: Amount, assignment: Assignment, worth: Int) -> Points {
   nearest_points(Fraction(score.units, assignment.out_of.units), worth)

@@ -23,3 +23,18 @@ test "a dropped score stays as it was earned, and is topped up if it's below the
   expect points_for(:score(3), is_dropped: true) == (5, :dropped, 11.67)
   expect points_for(:score(10), is_dropped: true) == (16.67, none, 0)
 }
+
+fn capped(mark: Mark, worth: Int = 50) -> (Points?, Points) {
+  var line = convert(quiz, worth, mark, false, Rate { basis: :course_grade, value: Fraction(2, 1) })
+  line.cap()
+  (line.earned, line.extra_credit)
+}
+
+test "a cap moves just what's above the points, once rounded, to extra credit" {
+  expect capped(:score(33)) == (50, 5)
+  expect capped(:score(30.003)) == (50, 0.01)
+  expect capped(:score(each(30, 30.0029))) == (50, 0)
+  expect capped(:score(20)) == (33.33, 0)
+  expect capped(:score(33), worth: 0) == (0, 0)
+  expect capped(each(:excused, :awaiting)) == (none, 0)
+}

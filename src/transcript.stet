@@ -29,6 +29,12 @@ pub fn Transcript.adjusted(self, kind: Kind) -> Points {
   @sections.sum(section => section.sum(line => line.adjusted_for(kind)))
 }
 
+pub fn Transcript.extra_credit(self) -> Points {
+  claim result.units == @extra_units()
+
+  @sections.sum(section => section.sum(line => line.extra_credit))
+}
+
 pub spec fn Transcript.earned_units(self) -> Int {
   @sections.sum(section => section.sum(line => line.earned_points().units))
 }
@@ -37,11 +43,16 @@ pub spec fn Transcript.adjusted_units(self, kind: Kind) -> Int {
   @sections.sum(section => section.sum(line => line.adjusted_for(kind).units))
 }
 
+pub spec fn Transcript.extra_units(self) -> Int {
+  @sections.sum(section => section.sum(line => line.extra_credit.units))
+}
+
 // Every point in the total was earned, or else is under exactly one label.
 pub proof fn total_by_labels(found: Transcript) {
   claim found.total_units()
     == found.earned_units()
       + Kind.all.sum(kind => found.adjusted_units(kind))
+      + found.extra_units()
       + found.correction.units
 
   prove every section in found.sections {
@@ -50,6 +61,7 @@ pub proof fn total_by_labels(found: Transcript) {
         + section.sum(line => line.adjusted_for(:excused).units)
         + section.sum(line => line.adjusted_for(:awaiting).units)
         + section.sum(line => line.adjusted_for(:dropped).units)
+        + section.sum(line => line.extra_credit.units)
   }
 }
 
@@ -70,7 +82,9 @@ pub fn Transcript.total(self) -> Points {
 fn points_in(sections: [List<Line>]) -> Points {
   claim result.units == units_in(sections)
 
-  sections.sum(section => section.sum(line => line.earned_points() + line.adjusted_points()))
+  sections.sum(section => {
+    section.sum(line => line.earned_points() + line.adjusted_points() + line.extra_credit)
+  })
 }
 
 pub fn grade_passes(grade: Fraction, pass_mark: PassMark) -> Bool {
@@ -131,6 +145,7 @@ pub spec fn is_fair(
       and line.worth == section.points[i]
       and student.marks.get(line.assignment.position) is some(mark)
       and line.shows_what_was_earned(mark)
+      and line.extra_credit == 0
       and line.is_labeled_for(mark, is_dropped)
       and match mark {
         :excused | :awaiting => line.is_credited_at(rate)
@@ -202,4 +217,14 @@ pub fn convert(student: Student, plan: Plan, pass_mark: PassMark) -> Transcript 
   }
 
   Transcript { student, grade, sections, correction }
+}
+
+// Capping comes after the other adjustments are worked out, so that it can't change them.
+pub fn Transcript.capped(take self) -> Transcript {
+  var sections = take @sections
+  for edit section in sections {
+    for edit line in section { line.cap() }
+  }
+
+  Transcript { student: @student, grade: @grade, sections, correction: @correction }
 }

@@ -54,6 +54,18 @@ test "the largest scores and total don't overflow" {
   categories = categories_of([(1_000_000, 1, [0.0001, 0.0001, 0.0001])])
   found = moved(categories, [:score(1_000_000), :score(0), :excused], 1_000_000)
   expect found.total() == 10_000_000_000_000_000
+  expect found.capped().total() == 10_000_000_000_000_000
+}
+
+// The three quizzes become 7, 7 and 6 points.
+test "a cap leaves the top-up of a dropped score that's above full marks" {
+  categories = categories_of([(100, 1, [10, 10, 10])])
+  whole = moved(categories, [:score(11), :score(12), :score(12)], 20)
+  expect (whole.earned(), whole.adjusted(:dropped), whole.extra_credit()) == (23.3, 0.7, 0)
+
+  found = whole.capped()
+  expect (found.earned(), found.adjusted(:dropped), found.extra_credit()) == (20, 0.7, 3.3)
+  expect found.total() == 24
 }
 
 type Small = Int where 0 <= it <= 6
