@@ -4,7 +4,14 @@ import ./samples { categories_of, student_with }
 // The three quizzes become 4, 3 and 3 points.
 fn policies_for(drops: Size, marks: [Mark]) -> Text {
   categories = categories_of([(100, drops, [10, 10, 10])])
-  policies(conversion.convert(Course { categories, students: [student_with(marks)] }, 10, 60))
+  policies(
+    conversion.convert(
+      Course { categories, students: [student_with(marks)] },
+      10,
+      60,
+      caps_scores: false,
+    )
+  )
 }
 
 fn titles(text: Str) -> List<Text> {

@@ -10,6 +10,7 @@ pub type Conversion {
   pub readonly plan: Plan,
   pub readonly raised: Raised?,
   pub readonly pass_mark: PassMark,
+  pub readonly caps_scores: Bool,
   pub readonly transcripts: List<Transcript>,
 }
   // Nobody's pass or fail changes.
@@ -55,9 +56,10 @@ fn check_listed_results(transcripts: [Transcript], pass_mark: PassMark) {
   if not differing.is_empty() { fail ResultsDiffer { students: differing } }
 }
 
-pub fn convert(course: Course, total: Total, pass_mark: PassMark) -> Conversion {
+pub fn convert(course: Course, total: Total, pass_mark: PassMark, caps_scores: Bool) -> Conversion {
   require course.categories.any(category => category.weight > 0)
   claim if succeeds { result.plan.total == total and result.pass_mark == pass_mark }
+  claim if succeeds { result.caps_scores == caps_scores }
 
   // Nobody is left out.
   claim if succeeds {
@@ -67,14 +69,25 @@ pub fn convert(course: Course, total: Total, pass_mark: PassMark) -> Conversion 
   // What's proved of one student's transcript holds for each of these.
   claim if succeeds {
     result.plan.categories() == course.categories and every each in result.transcripts {
-      each == transcript.convert(each.student, result.plan, pass_mark)
+      whole = transcript.convert(each.student, result.plan, pass_mark)
+      each == if caps_scores { whole.capped() } else { whole }
     }
   }
 
   chosen = plan.make(course.categories, total)
-  transcripts = course.students.map(student => transcript.convert(student, chosen, pass_mark))
+  transcripts = course.students.map(student => {
+    whole = transcript.convert(student, chosen, pass_mark)
+    if caps_scores { whole.capped() } else { whole }
+  })
+
   check_listed_results(transcripts, pass_mark)
-  Conversion { plan: chosen, raised: minimum.raised_in(chosen), pass_mark, transcripts }
+  Conversion {
+    plan: chosen,
+    raised: minimum.raised_in(chosen),
+    pass_mark,
+    caps_scores,
+    transcripts,
+  }
 }
 
 pub fn Conversion.pass_line(self) -> Points { transcript.pass_line(@plan.total, @pass_mark) }

@@ -1,4 +1,4 @@
-// to-points GRADEBOOK --total POINTS --pass PERCENT --out FOLDER [--update FILE]
+// to-points GRADEBOOK --total POINTS --pass PERCENT --out FOLDER [--update FILE] [--cap-scores]
 //
 // This is the only module that touches files. The rest turn bytes into text.
 import cli
@@ -28,6 +28,7 @@ data Options {
   pass_mark: Text,      // the lowest percentage that passes, such as 60% (0 to 100)
   out: cli.File,        // a new folder for the results
   update: cli.File?,    // the platform's gradebook, as teachers have since filled it in
+  cap_scores: Bool,     // move what's above an assignment's points to an extra credit column
 }
 
 Options is cli.Cli {
@@ -60,7 +61,7 @@ fn read_recorded(folder: Path) -> Recorded {
 
 fn work_out(options: Options, pass_mark: PassMark) -> Results {
   recorded = read_recorded(options.gradebook.path())
-  converted = conversion.convert(recorded.course, options.total, pass_mark)
+  converted = conversion.convert(recorded.course, options.total, pass_mark, options.cap_scores)
   if options.update is some(file) { return updated(recorded, converted, file) }
 
   Results { summary: summary.of(converted), converted }
@@ -72,7 +73,12 @@ fn updated(recorded: Recorded, was: Conversion, file: cli.File) -> Results {
     platform.read(sheet.read(file.text(), io.read(file.path()), "id"), was.plan),
   )
 
-  now = conversion.convert(Course { ..recorded.course, students }, was.plan.total, was.pass_mark)
+  now = conversion.convert(
+    Course { ..recorded.course, students },
+    was.plan.total,
+    was.pass_mark,
+    was.caps_scores,
+  )
   next_gradebook: List<(Text, List<u8>)> = [
     ("categories.csv", recorded.categories_file),
     ("assignments.csv", recorded.assignments_file),

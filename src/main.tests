@@ -215,6 +215,7 @@ test "punctuation in an assignment's name isn't taken for the file's separator" 
 test "the ends of every range are converted" with scenarios {
   (weight, out_of) = (each("0.0001", "1000000"), each("0.0001", "1000000"))
   (total, pass_mark) = (each(4, 1_000_000), each("0.01%", "100"))
+  cap = each("", " --cap-scores")
   with_example(() => {
     write_file("old/categories.csv", "category,weight,drop\nX,{weight},1\nY,1000000,9\n")
     write_file(
@@ -222,7 +223,7 @@ test "the ends of every range are converted" with scenarios {
       "assignment,category,out of\nA,X,{out_of}\nB,X,0.0001\nC,X,1000000\nD,Y,{out_of}\n",
     )
     write_file("old/scores.csv", "id,name,A,B,C,D\n1,Top,1000000,0,EX,\n2,Low,0,0,0,0\n3,New,,,,\n")
-    expect run_command("old --total {total} --pass {pass_mark} --out new").exit_code == 0
+    expect run_command("old --total {total} --pass {pass_mark} --out new{cap}").exit_code == 0
 
     after = lines_of("standings.csv").map(line => copy line.split(',').list()[7])
     expect after == ["after", "pass", "fail", "no grade"]
@@ -878,5 +879,193 @@ test "any id, name and assignment comes through two updates as it was recorded" 
     expect run_command("old --total 100 --pass 60 --update w0/gradebook.csv --out w1").stderr == ""
     expect run_command("w1 --total 100 --pass 60 --update w1/gradebook.csv --out new").stderr == ""
     expect rows_of("scores.csv") == marks
+  })
+}
+
+const capping = "old --total 100 --pass 60 --cap-scores --out new"
+
+const bonus_rows = "001,Amal,11,9,90\n002,Omar,12,5,45\n003,Samir,12,2,30\n"
+
+// Replaces the example with two quizzes out of 10, worth 20% each, and an exam out of 100.
+fn with_two_quizzes(rows: Str, scene: fn()) {
+  with_example(() => {
+    write_file("old/categories.csv", "category,weight,drop\nQuizzes,40,0\nFinal,60,0\n")
+    write_file(
+      "old/assignments.csv",
+      "assignment,category,out of\nQ1,Quizzes,10\nQ2,Quizzes,10\nExam,Final,100\n",
+    )
+    write_file("old/scores.csv", "id,name,Q1,Q2,Exam\n{rows}")
+    scene()
+  })
+}
+
+fn printed_by(command: Str) -> Text {
+  ran = run_command(command)
+  expect ran.exit_code == 0 and ran.stderr == ""
+  ran.stdout
+}
+
+test "a capped score has just its points, and the rest is labeled as extra credit" with scenarios {
+  with_two_quizzes(bonus_rows, () => {
+    expect printed_by(capping) == """
+      Moved 3 students to a course of 100 points, of which 60.00 pass.
+
+          weight     now  points  category
+          40.00%  40.00%      40  Quizzes
+          60.00%  60.00%      60  Final
+
+      Without adjustments, the standing of 1 student would change. With them, nobody's does.
+
+          id   before       unadjusted   after        why (in points)
+          002  pass 61.00%  fail 57.00%  pass 61.00%  Omar: extra credit would be cut off (-4.00)
+
+      Check: these scores are above full marks, and were kept as extra credit.
+
+          id   score     assignment
+          001  11 of 10  Q1
+          002  12 of 10  Q1
+          003  12 of 10  Q1
+
+      Saved in new. Teachers should read by-hand.txt there.
+
+      """
+    expect lines_of("gradebook.csv") == [
+      "id,name,Q1,Q2,Exam,Adjustment: excused work,Adjustment: awaiting a grade,"
+        + "Adjustment: dropped score,Adjustment: extra credit,Adjustment: keeps pass or fail",
+      ",Points possible,20,20,60,0,0,0,0,0",
+      "001,Amal,20.00,18.00,54.00,0.00,0.00,0.00,2.00,0.00",
+      "002,Omar,20.00,10.00,27.00,0.00,0.00,0.00,4.00,0.00",
+      "003,Samir,20.00,4.00,18.00,0.00,0.00,0.00,4.00,0.00",
+    ]
+    expect lines_of("standings.csv")[2]
+      == "002,Omar,61.00,pass,57.00,fail,61.00,pass,57.00,4.00,61.00,yes,"
+        + "extra credit would be cut off (-4.00)"
+  })
+}
+
+test "without the cap, a score stays above its points" with scenarios {
+  with_two_quizzes(bonus_rows, () => {
+    expect printed_by(usual) == """
+      Moved 3 students to a course of 100 points, of which 60.00 pass.
+
+          weight     now  points  category
+          40.00%  40.00%      40  Quizzes
+          60.00%  60.00%      60  Final
+
+      Nobody's pass or fail would change, even without adjustments.
+
+      Check: these scores are above full marks, and were kept as extra credit.
+
+          id   score     assignment
+          001  11 of 10  Q1
+          002  12 of 10  Q1
+          003  12 of 10  Q1
+
+      Saved in new. Teachers should read by-hand.txt there.
+
+      """
+    expect lines_of("gradebook.csv")[3] == "002,Omar,24.00,10.00,27.00,0.00,0.00,0.00,0.00"
+  })
+}
+
+test "the cap leaves a credit that's above its assignment's points" with scenarios {
+  with_two_quizzes("001,Rana,12,EX,pending\n", () => {
+    expect printed_by(capping) == """
+      Moved 1 student to a course of 100 points, of which 60.00 pass.
+
+          weight     now  points  category
+          40.00%  40.00%      40  Quizzes
+          60.00%  60.00%      60  Final
+
+      Without adjustments, the standing of 1 student would change. With them, nobody's does.
+
+          id   before        unadjusted   after         why (in points)
+          001  pass 120.00%  fail 20.00%  pass 120.00%  Rana: excused work would count as zero (-24.00); work awaiting a grade would count as zero (-72.00); extra credit would be cut off (-4.00)
+
+      Check: these scores are above full marks, and were kept as extra credit.
+
+          id   score     assignment
+          001  12 of 10  Q1
+
+      Saved in new. Teachers should read by-hand.txt there.
+
+      """
+  })
+}
+
+test "a dropped score can be both topped up and cut" with scenarios {
+  with_midterm("", () => {
+    write_file(
+      "old/scores.csv",
+      "id,name,Q1,Q2,Q3,Exam\n001,Hiba,11,12,12,46\n002,Yusuf,2,8,12,50\n",
+    )
+    expect printed_by(capping) == """
+      Moved 2 students to a course of 100 points, of which 60.00 pass.
+
+          weight     now  points  category
+          20.00%  20.00%      20  Quizzes
+          80.00%  80.00%      80  Final
+
+      Without adjustments, the standing of 2 students would change. With them, nobody's does.
+
+          id   before       unadjusted   after        why (in points)
+          001  pass 60.80%  fail 56.80%  pass 60.80%  Hiba: dropped scores would count again (-0.70); extra credit would be cut off (-3.30)
+          002  pass 60.00%  fail 53.00%  pass 60.00%  Yusuf: dropped scores would count again (-5.60); extra credit would be cut off (-1.20); rounding (-0.20)
+
+      Check: these scores are above full marks, and were kept as extra credit.
+
+          id   score     assignment
+          001  11 of 10  Q1
+          001  12 of 10  Q2
+          001  12 of 10  Q3
+          002  12 of 10  Q3
+
+      Saved in new. Teachers should read by-hand.txt there.
+
+      """
+    expect lines_of("adjustments.csv")[1..5] == [
+      "001,Hiba,dropped score,Q1,0.70,"
+        + "raised to 120.00% of 7 points: the student's average in this category",
+      "001,Hiba,extra credit,Q1,0.70,earned 7.70 of 7 points: this is the part above full marks",
+      "001,Hiba,extra credit,Q2,1.40,earned 8.40 of 7 points: this is the part above full marks",
+      "001,Hiba,extra credit,Q3,1.20,earned 7.20 of 6 points: this is the part above full marks",
+    ]
+  })
+}
+
+test "a score that rounds to just its points isn't cut" with scenarios {
+  with_two_quizzes("001,Amal,10,10,\n002,Omar,10.002,9.998,\n003,Rana,10.003,9.997,\n", () => {
+    expect printed_by(capping) == """
+      Moved 3 students to a course of 100 points, of which 60.00 pass.
+
+          weight     now  points  category
+          40.00%  40.00%      40  Quizzes
+          60.00%  60.00%      60  Final
+
+      Without adjustments, the standing of 3 students would change. With them, nobody's does.
+
+          id   before        unadjusted   after         why (in points)
+          001  pass 100.00%  fail 40.00%  pass 100.00%  Amal: work awaiting a grade would count as zero (-60.00)
+          002  pass 100.00%  fail 40.00%  pass 100.00%  Omar: work awaiting a grade would count as zero (-60.00)
+          003  pass 100.00%  fail 39.99%  pass 100.00%  Rana: work awaiting a grade would count as zero (-60.00); extra credit would be cut off (-0.01)
+
+      Check: these scores are above full marks, and were kept as extra credit.
+
+          id   score         assignment
+          002  10.002 of 10  Q1
+          003  10.003 of 10  Q1
+
+      Saved in new. Teachers should read by-hand.txt there.
+
+      """
+    cuts = rows_of("adjustments.csv").filter(row => row[2] == "extra credit")
+    expect cuts.map(row => row[0]) == ["003"]
+  })
+}
+
+test "the cap has its column even if nobody has extra credit" with scenarios {
+  with_two_quizzes(each("", "001,Amal,10,9,90\n"), () => {
+    expect run_command(capping).exit_code == 0
+    expect rows_of("gradebook.csv")[0][8] == "Adjustment: extra credit"
   })
 }

@@ -30,7 +30,7 @@ pub fn read(take file: Sheet, plan: Plan) -> Gradebook {
 fn find_columns(file: Sheet, plan: Plan) -> List<Column> {
   assignments = plan.assignments()
   names = Names(assignments.map(assignment => assignment.name))
-  others: List<Text> = ["id", "name"] + tables.adjustment_headings()
+  others: List<Text> = ["id", "name"] + tables.adjustment_headings(caps_scores: false)
   other_columns = others.filter_map(heading => file.find_column(heading))
 
   var found = Map<Size, Size>(), problems = List<Problem>()

@@ -80,6 +80,11 @@ fn differences(conversion: Conversion, student: Transcript, grade: Fraction) -> 
     }
   }
 
+  cut = student.extra_credit()
+  if cut != 0 {
+    found.push(Difference { cause: "extra credit would be cut off", points: -cut })
+  }
+
   proof transcript.total_by_labels(student)
   exact = Points.units(grade.nearest_of(100 * conversion.plan.total))
   rounding = student.total() - student.correction - exact

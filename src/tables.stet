@@ -7,12 +7,15 @@ import ./plan { Plan }
 import ./standing { Standing }
 import ./transcript { Transcript, keeps_result, total_by_labels }
 
+const extra_label = "extra credit"
 const correction_label = "keeps pass or fail"
 
 pub const possible_label = "Points possible"
 
-pub fn adjustment_headings() -> List<Text> {
-  labels = Kind.all.map(kind => kind.label) + [correction_label]
+pub fn adjustment_headings(caps_scores: Bool) -> List<Text> {
+  var labels = Kind.all.map(kind => kind.label)
+  if caps_scores { labels.push(extra_label) }
+  labels.push(correction_label)
   labels.map(label => "{adjustment_prefix} {label}")
 }
 
@@ -36,10 +39,11 @@ pub fn gradebook(conversion: Conversion) -> Text { as_csv(gradebook_rows(convers
 spec fn added_up(cells: [Text]) -> Int { cells.sum(cell => Points.read(cell)?.units else 0) }
 
 // No adjustment is mixed into a score, or into an adjustment of another kind.
-spec fn shows_each_amount(cells: [Text], transcript: Transcript) -> Bool {
+spec fn shows_each_amount(cells: [Text], transcript: Transcript, caps_scores: Bool) -> Bool {
   cells.map(cell => Points.read(cell))
     == transcript.sections.flat_map(section => section.map(line => line.earned))
       + Kind.all.map(kind => some(transcript.adjusted(kind)))
+      + (if caps_scores { [some(transcript.extra_credit())] } else { [] })
       + [some(transcript.correction)]
 }
 
@@ -59,16 +63,19 @@ fn gradebook_rows(conversion: Conversion) -> List<List<Text>> {
       and keeps_result(added_up(row[2..]), each.grade, conversion.plan.total, conversion.pass_mark)
   }
 
-  claim every i, each in conversion.transcripts { shows_each_amount(result[2 + i][2..], each) }
+  claim every i, each in conversion.transcripts {
+    shows_each_amount(result[2 + i][2..], each, conversion.caps_scores)
+  }
 
   var header: List<Text> = ["id", "name"]
   for section in conversion.plan.sections {
     header += section.category.assignments.map(assignment => assignment.name)
   }
 
-  labels = adjustment_headings()
+  labels = adjustment_headings(conversion.caps_scores)
   header += labels
-  [header, possible_row(conversion.plan, labels.size)] + conversion.transcripts.map(gradebook_row)
+  [header, possible_row(conversion.plan, labels.size)]
+    + conversion.transcripts.map(each => gradebook_row(each, conversion.caps_scores))
 }
 
 fn possible_row(plan: Plan, adjustment_count: Size) -> List<Text> {
@@ -83,12 +90,12 @@ fn possible_row(plan: Plan, adjustment_count: Size) -> List<Text> {
   row + cells
 }
 
-fn gradebook_row(transcript: Transcript) -> List<Text> {
+fn gradebook_row(transcript: Transcript, caps_scores: Bool) -> List<Text> {
   claim result.size >= 2 and result[0] == transcript.student.id
   claim added_up(result[2..]) == transcript.total_units()
-  claim shows_each_amount(result[2..], transcript)
+  claim shows_each_amount(result[2..], transcript, caps_scores)
 
-  cells = earned_cells(transcript) + adjustment_cells(transcript)
+  cells = earned_cells(transcript) + adjustment_cells(transcript, caps_scores)
   prove added_up(cells) == transcript.total_units() by { total_by_labels(transcript) }
   names: List<Text> = [transcript.student.id, transcript.student.name]
   names + cells
@@ -113,11 +120,13 @@ fn earned_cells(transcript: Transcript) -> List<Text> {
   earned.map(as_cell)
 }
 
-fn adjustment_cells(transcript: Transcript) -> List<Text> {
+fn adjustment_cells(transcript: Transcript, caps_scores: Bool) -> List<Text> {
   claim added_up(result)
     == Kind.all.sum(kind => transcript.adjusted_units(kind)) + transcript.correction.units
 
-  amounts = Kind.all.map(kind => transcript.adjusted(kind)) + [transcript.correction]
+  var amounts = Kind.all.map(kind => transcript.adjusted(kind))
+  if caps_scores { amounts.push(transcript.extra_credit()) }
+  amounts.push(transcript.correction)
   cells = amounts.map(points => as_cell(points))
   prove added_up(cells) == amounts.sum(points => points.units)
   cells
@@ -208,16 +217,15 @@ pub fn adjustments(conversion: Conversion) -> Text {
     (id, name) = (each.student.id, each.student.name)
     for section in each.sections {
       for line in section {
-        adjustment = line.adjustment else continue
-        points = "{adjustment.points}"
-        rows.push([
-          id,
-          name,
-          adjustment.kind.label,
-          line.assignment.name,
-          points,
-          reason(line, adjustment),
-        ])
+        title = line.assignment.name
+        if line.adjustment is some(adjustment) {
+          points = "{adjustment.points}"
+          rows.push([id, name, adjustment.kind.label, title, points, reason(line, adjustment)])
+        }
+
+        if line.extra_credit != 0 {
+          rows.push([id, name, extra_label, title, "{line.extra_credit}", extra_reason(line)])
+        }
       }
     }
 
@@ -244,6 +252,11 @@ fn reason(line: Line, adjustment: Adjustment) -> Text {
 
   percent = standing.percent_of(adjustment.rate.value)
   "{action} {percent}% of {line.worth.with_noun("point", "points")}: {basis_words(adjustment.rate.basis)}"
+}
+
+fn extra_reason(line: Line) -> Text {
+  earned = line.earned_points() + line.extra_credit
+  "earned {earned} of {line.worth.with_noun("point", "points")}: this is the part above full marks"
 }
 
 fn correction_reason(transcript: Transcript) -> Text {

@@ -2,7 +2,12 @@ import ./course { Course, Student }
 import ./samples { categories_of, student_with }
 
 fn converted(students: [Student]) -> Conversion {
-  conversion.convert(Course { categories: categories_of([(100, 0, [10, 10])]), students }, 10, 60)
+  conversion.convert(
+    Course { categories: categories_of([(100, 0, [10, 10])]), students },
+    10,
+    60,
+    caps_scores: false,
+  )
 }
 
 test "a new score is only counted, and a grade that stays a pass isn't listed" {
