@@ -1,7 +1,7 @@
 // Turns what a teacher entered in one of the platform's cells back into a mark.
 import ./course { Amount, Assignment, Mark, max_amount }
 import ./fraction { Fraction }
-import ./lines { Line, Points, earned_by }
+import ./lines { Line, Points, earned_by, full_points }
 import ./plan { Worth }
 import ./reading
 import ./sheet
@@ -22,14 +22,31 @@ spec fn earns(score: Int, points: Points, assignment: Assignment, worth: Int) ->
     and 200 * worth * score < (2 * points.units + 1) * assignment.out_of.units
 }
 
+// `points` are the assignment's own, and the score is above full marks.
+spec fn is_cut_to(score: Int, points: Points, assignment: Assignment, worth: Int) -> Bool {
+  points.units == 100 * worth and score > assignment.out_of.units
+}
+
 // Returns the mark that replaces `recorded`, for an assignment that's now `worth` whole points.
-pub fn Entry.mark(self, recorded: Mark, assignment: Assignment, worth: Worth) -> Mark {
+pub fn Entry.mark(
+  self,
+  recorded: Mark,
+  assignment: Assignment,
+  worth: Worth,
+  caps_scores: Bool,
+) -> Mark {
+  spec is_capped_cell = caps_scores
+    and self is :number(shown)
+    and recorded is :score(whole)
+    and is_cut_to(whole.units, shown, assignment, worth)
+
+  claim if is_capped_cell { succeeds and result == recorded }
   claim if self is :word(mark) { succeeds and result == mark }
   claim if self is :empty {
     if recorded is :score(_) { fails } else { succeeds and result == recorded }
   }
 
-  claim if self is :number(points) and succeeds {
+  claim if self is :number(points) and succeeds and not is_capped_cell {
     result is :score(score) and earns(score.units, points, assignment, worth)
   }
 
@@ -53,10 +70,23 @@ pub fn Entry.mark(self, recorded: Mark, assignment: Assignment, worth: Worth) ->
     (:empty, :score(_)) => fail Unclear.empty_over_score
     (:empty, _) => recorded
     (:number(points), :excused) if points == 0 => fail Unclear.zero_over_excused
-    (:number(points), :score(score)) if earned_by(score, assignment, worth) == points => recorded
+    (:number(points), :score(score)) if stands_for(points, score, assignment, worth, caps_scores) =>
+      recorded
     (:number(points), _) =>
       :score(score_earning(points, assignment, worth) else fail Unclear.not_a_score)
   }
+}
+
+// A capped cell hides its score's extra credit, which scaling it back would lose.
+fn stands_for(
+  points: Points,
+  score: Amount,
+  assignment: Assignment,
+  worth: Worth,
+  caps_scores: Bool,
+) -> Bool {
+  earned = earned_by(score, assignment, worth)
+  points == earned or (caps_scores and points == min(earned, full_points(worth)))
 }
 
 // Rounding up comes first, so that points that are just on the pass mark don't fall under it.
@@ -102,7 +132,7 @@ proof fn only_the_nearest_matter(below: Int, points: Points, assignment: Assignm
 // An update loses no score: the new gradebook shows the very number that was entered.
 pub proof fn a_number_keeps_its_points(points: Points, recorded: Mark, line: Line, worth: Worth) {
   require line.worth == worth
-  require Entry.number(points).mark(recorded, line.assignment, worth) returns mark
+  require Entry.number(points).mark(recorded, line.assignment, worth, false) returns mark
     and line.shows_what_was_earned(mark)
 
   claim line.earned == points
@@ -115,5 +145,5 @@ pub proof fn an_untouched_cell_keeps_its_mark(recorded: Mark, line: Line, worth:
 
   spec untouched = if line.earned is some(points) { Entry.number(points) } else { Entry.empty }
 
-  claim if untouched.mark(recorded, line.assignment, worth) returns mark { mark == recorded }
+  claim if untouched.mark(recorded, line.assignment, worth, false) returns mark { mark == recorded }
 }

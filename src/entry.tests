@@ -1,12 +1,26 @@
 import ./course { OutOf }
 
-fn mark_from(cell: Str, recorded: Mark = :awaiting, out_of: OutOf = 10, worth: Worth = 3) -> Mark {
-  parse(cell).mark(recorded, Assignment { name: "Lab", out_of, position: 0 }, worth)
+fn mark_from(
+  cell: Str,
+  recorded: Mark = :awaiting,
+  out_of: OutOf = 10,
+  worth: Worth = 3,
+  caps_scores: Bool = false,
+) -> Mark {
+  parse(cell).mark(recorded, Assignment { name: "Lab", out_of, position: 0 }, worth, caps_scores)
 }
 
 test "the number that a score earns keeps it as it was marked, however it's written" {
   expect mark_from(each("1.80", "1.8", "1.800", "١٫٨"), :score(5.99)) == :score(5.99)
   expect mark_from("0", :score(0.01)) == :score(0.01)
+}
+
+test "under a cap, full points keep a score above full marks, and no other number is special" {
+  expect mark_from(each("3", "3.6"), :score(12.001), caps_scores: true) == :score(12.001)
+  expect mark_from("3.3", :score(12), caps_scores: true) == :score(11)
+  expect mark_from("2.7", :score(12), caps_scores: true) == :score(9)
+  expect mark_from("3", each(:awaiting, :excused, :score(9)), caps_scores: true) == :score(10)
+  expect mark_from("3", :score(12)) == :score(10)
 }
 
 test "another number is scaled back, and rounded up" {
@@ -58,7 +72,8 @@ test "the largest score can be entered, even if its points were rounded up" {
 
 test "whatever a score earns can be entered" (score: Amount, lab: Assignment, worth: Worth) {
   points = earned_by(score, lab, worth)
-  expect parse("{points}").mark(:score(score), lab, worth) == :score(score)
-  expect parse("{points}").mark(:awaiting, lab, worth) is :score(found)
+  caps_scores = each(false, true)
+  expect parse("{points}").mark(:score(score), lab, worth, caps_scores) == :score(score)
+  expect parse("{points}").mark(:awaiting, lab, worth, caps_scores) is :score(found)
     and earned_by(found, lab, worth) == points
 }

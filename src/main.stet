@@ -70,7 +70,7 @@ fn work_out(options: Options, pass_mark: PassMark) -> Results {
 fn updated(recorded: Recorded, was: Conversion, file: cli.File) -> Results {
   students = update.apply(
     recorded.course.students,
-    platform.read(sheet.read(file.text(), io.read(file.path()), "id"), was.plan),
+    platform.read(sheet.read(file.text(), io.read(file.path()), "id"), was.plan, was.caps_scores),
   )
 
   now = conversion.convert(

@@ -1069,3 +1069,54 @@ test "the cap has its column even if nobody has extra credit" with scenarios {
     expect rows_of("gradebook.csv")[0][8] == "Adjustment: extra credit"
   })
 }
+
+test "an update ignores the extra credit column only with the cap" with scenarios {
+  with_two_quizzes("001,Amal,10,9,\n002,Omar,5,5,\n", () => {
+    platform_file = """
+      id,name,Q1,Q2,Exam,Adjustment: excused work,Adjustment: awaiting a grade,Adjustment: dropped score,Adjustment: extra credit,Adjustment: keeps pass or fail
+      ,Points possible,20,20,60,0,0,0,0,0
+      001,Amal,20.00,18.00,60,0.00,57.00,0.00,0.00,0.00
+      002,Omar,10.00,10.00,42,0.00,30.00,0.00,5.00,0.00
+      """
+
+    write_file("e.csv", platform_file)
+    expect refusal_of_update()
+      == [`to-points: e.csv: "Adjustment: extra credit" isn't a listed assignment`]
+    expect printed_by("old --total 100 --pass 60 --cap-scores --update e.csv --out w1") == """
+      Updated 2 students, with 2 new scores.
+
+      These standings changed.
+
+          id   was          now          name
+          002  fail 50.00%  pass 62.00%  Omar
+
+      Saved in w1. Teachers should read by-hand.txt there.
+
+      """
+  })
+}
+
+// Omar only passes through his extra credit. The first gradebook may be from before the cap.
+test "untouched updates with the cap lose no extra credit" with scenarios {
+  with_two_quizzes(bonus_rows, () => {
+    _ = printed_by(capping)
+    _ = printed_by("old --total 100 --pass 60 --out w0{each("", " --cap-scores")}")
+    for (folder, last, out) in [("old", "w0", "w1"), ("w1", "w1", "w2")] {
+      options = "--total 100 --pass 60 --cap-scores --update {last}/gradebook.csv --out {out}"
+      expect printed_by("{folder} {options}")
+        .starts_with("Updated 3 students, with 0 new scores.\n\nCheck:")
+      expect read_file("{out}/scores.csv")
+        == "\u{feff}id,name,Q1,Q2,Exam\n{bonus_rows}".replace("\n", "\r\n")
+      expect read_file("{out}/gradebook.csv") == read_file("new/gradebook.csv")
+    }
+  })
+}
+
+test "an update with the cap records a number above the points in full" with scenarios {
+  with_two_quizzes("001,Amal,12,,90\n", () => {
+    write_file("e.csv", "id,name,Q1,Q2,Exam\n,Points possible,20,20,60\n001,Amal,22,23,54\n")
+    _ = printed_by("{updating} --cap-scores")
+    expect lines_of("scores.csv")[1] == "001,Amal,11,11.5,90"
+    expect lines_of("gradebook.csv")[2] == "001,Amal,20.00,20.00,54.00,0.00,0.00,0.00,5.00,0.00"
+  })
+}

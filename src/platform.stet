@@ -11,11 +11,17 @@ import ./tables { possible_label }
 pub data Column { index: Size, assignment: Assignment, worth: Worth }
 
 // `students` has only the students' rows. `columns` is in gradebook.csv's order.
-pub data Gradebook { students: Sheet, id_column: Size, name_column: Size, columns: List<Column> }
+pub data Gradebook {
+  students: Sheet,
+  id_column: Size,
+  name_column: Size,
+  columns: List<Column>,
+  caps_scores: Bool,
+}
 
-pub fn read(take file: Sheet, plan: Plan) -> Gradebook {
+pub fn read(take file: Sheet, plan: Plan, caps_scores: Bool) -> Gradebook {
   (id_column, name_column) = (file.column("id"), file.column("name"))
-  columns = find_columns(file, plan)
+  columns = find_columns(file, plan, caps_scores)
 
   possible = remove_possible_row(edit file, id_column, name_column)
     else fail file.problem("there's no \"{possible_label}\" row, with that name and no id")
@@ -24,13 +30,13 @@ pub fn read(take file: Sheet, plan: Plan) -> Gradebook {
   }
 
   sheet.refuse_any(columns.filter_map(column => differing_points(file, possible, column)))
-  Gradebook { students: file, id_column, name_column, columns }
+  Gradebook { students: file, id_column, name_column, columns, caps_scores }
 }
 
-fn find_columns(file: Sheet, plan: Plan) -> List<Column> {
+fn find_columns(file: Sheet, plan: Plan, caps_scores: Bool) -> List<Column> {
   assignments = plan.assignments()
   names = Names(assignments.map(assignment => assignment.name))
-  others: List<Text> = ["id", "name"] + tables.adjustment_headings(caps_scores: false)
+  others: List<Text> = ["id", "name"] + tables.adjustment_headings(caps_scores)
   other_columns = others.filter_map(heading => file.find_column(heading))
 
   var found = Map<Size, Size>(), problems = List<Problem>()

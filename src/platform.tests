@@ -9,7 +9,7 @@ fn gradebook_from(text: Str, first: Str = "@Q", second: Str = "Exam") -> Gradebo
   ]
 
   category = Category { name: "Work", weight: 100, drops: 0, assignments }
-  read(sheet.read("e", text, "id"), plan.make([category], 10))
+  read(sheet.read("e", text, "id"), plan.make([category], 10), caps_scores: false)
 }
 
 fn problems_with(text: Str, first: Str = "@Q", second: Str = "Exam") -> List<Text> {

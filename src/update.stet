@@ -75,10 +75,11 @@ fn new_student(gradebook: Gradebook, row: Row) -> Student {
 fn enter_row(edit student: Student, gradebook: Gradebook, row: Row) -> List<Problem> {
   var problems = List<Problem>()
   for column in gradebook.columns {
-    cell = row.cells[column.index]
-    edit mark = student.marks[column.assignment.position]
-    mark = entry.parse(cell).mark(mark, column.assignment, column.worth) catch unclear {
-      message = "student {student.id}, under \"{column.assignment.name}\": {advice(unclear, cell)}"
+    Column { index, assignment, worth } = column
+    cell = row.cells[index]
+    edit mark = student.marks[assignment.position]
+    mark = entry.parse(cell).mark(mark, assignment, worth, gradebook.caps_scores) catch unclear {
+      message = "student {student.id}, under \"{assignment.name}\": {advice(unclear, cell)}"
       problems.push(gradebook.students.problem_in(row, message))
       continue
     }

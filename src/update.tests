@@ -8,7 +8,10 @@ const omar = Student { id: "@omar", name: "Omar", marks: [:excused, :score(5.001
 // A1 and A2 were out of 10, and are worth 5 points each.
 fn updated(recorded: [Student], rows: Str) -> List<Student> {
   file = sheet.read("e", "id,name,A1,A2\n,Points possible,5,5\n{rows}", "id")
-  apply(recorded, platform.read(file, plan.make(categories_of([(100, 0, [10, 10])]), 10)))
+  apply(
+    recorded,
+    platform.read(file, plan.make(categories_of([(100, 0, [10, 10])]), 10), caps_scores: false),
+  )
 }
 
 fn problems_with(recorded: [Student], rows: Str) -> List<Text> {
