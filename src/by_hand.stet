@@ -11,6 +11,7 @@ pub fn policies(conversion: Conversion) -> Text {
     awaiting(conversion),
     excused(),
     drops(conversion),
+    extra_credit(conversion),
     corrections(conversion),
     ungraded(conversion),
   ]
@@ -21,6 +22,7 @@ pub fn policies(conversion: Conversion) -> Text {
 }
 
 fn introduction(conversion: Conversion) -> Text {
+  cap = if conversion.caps_scores { " --cap-scores" } else { "" }
   """
     POLICIES TO APPLY BY HAND
 
@@ -28,7 +30,7 @@ fn introduction(conversion: Conversion) -> Text {
     scores and won't update themselves. To have them all worked out again, save the
     platform's gradebook as a "CSV UTF-8" FILE, shaped like gradebook.csv, and run:
 
-        to-points GRADEBOOK --total {conversion.plan.total} --pass {conversion.pass_mark}% --update FILE --out NEW
+        to-points GRADEBOOK --total {conversion.plan.total} --pass {conversion.pass_mark}%{cap} --update FILE --out NEW
 
     GRADEBOOK is the last update's folder, or the old gradebook's the first time.
     Import NEW/gradebook.csv, and keep NEW for the next update. In FILE, write EX
@@ -114,6 +116,21 @@ fn drops(conversion: Conversion) -> Text? {
     gets its points x the student's average, less the points that it earned.
 
     {listing(["drop", "category"], [:right], rows)}
+    """
+}
+
+fn extra_credit(conversion: Conversion) -> Text? {
+  if not conversion.caps_scores { return none }
+
+  """
+    Extra credit
+    If a score earns more than its assignment's points, enter just those points, and
+    add the rest to "Adjustment: extra credit". Use the whole score for averages, and
+    for the points that a dropped score earned. Today's cuts are in adjustments.csv.
+    Give --cap-scores to every update. It keeps the extra credit in scores.csv while
+    the cell has its full points, but it ignores this column. So for new or changed
+    extra credit, write all that the score earns in its cell in FILE, such as 24 on a
+    20-point quiz. To lower a score to exactly full marks, change it in scores.csv.
     """
 }
 

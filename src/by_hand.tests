@@ -2,15 +2,10 @@ import ./course { Course, Mark }
 import ./samples { categories_of, student_with }
 
 // The three quizzes become 4, 3 and 3 points.
-fn policies_for(drops: Size, marks: [Mark]) -> Text {
+fn policies_for(drops: Size, marks: [Mark], caps_scores: Bool = false) -> Text {
   categories = categories_of([(100, drops, [10, 10, 10])])
   policies(
-    conversion.convert(
-      Course { categories, students: [student_with(marks)] },
-      10,
-      60,
-      caps_scores: false,
-    )
+    conversion.convert(Course { categories, students: [student_with(marks)] }, 10, 60, caps_scores)
   )
 }
 
@@ -63,4 +58,15 @@ test "a teacher is told to use --update, and not to keep two gradebooks" {
   expect text.contains("to-points GRADEBOOK --total 10 --pass 60.00% --update FILE --out NEW")
   expect text.contains("Write EX in that cell for the next --update")
   expect not text.contains("three files up to date") and not text.contains("Keep a record")
+}
+
+test "a teacher is told about the extra credit column, and to keep the cap, only if there's one" {
+  marks: List<Mark> = [:score(each(9, 12)), :score(9), :score(9)]
+  text = policies_for(1, marks, caps_scores: true)
+  expect titles(text)[4..] == ["5. Dropped scores", "6. Extra credit"]
+  expect text.contains(`add the rest to "Adjustment: extra credit"`)
+  expect text.contains("--pass 60.00% --cap-scores --update FILE --out NEW")
+
+  uncapped = policies_for(1, marks)
+  expect not uncapped.contains("extra credit") and not uncapped.contains("--cap-scores")
 }
