@@ -3,6 +3,7 @@
 
 The old gradebook is modeled here in exact fractions, and the platform by adding up each row. Some
 of the courses then go through updates, in which teachers fill in and change cells at random.
+Some go through it all again with --cap-scores.
 """
 import csv
 import math
@@ -23,7 +24,9 @@ CAUSES = {
     "excused work": "excused work would count as zero",
     "awaiting a grade": "work awaiting a grade would count as zero",
     "dropped score": "dropped scores would count again",
+    "extra credit": "extra credit would be cut off",
 }
+CAP = ["--cap-scores"]
 seen = Counter()
 
 
@@ -142,6 +145,10 @@ def read(path):
         return list(csv.DictReader(file))
 
 
+def add_up(row):
+    return sum(Fraction(cell) for cell in list(row.values())[2:] if cell)
+
+
 def check_minimum(printed, worth, total):
     """The points are near the weights, or the summary warns. Returns what "why" has to blame."""
     whole = sum(category.weight for category in {a.category for a in worth})
@@ -176,14 +183,14 @@ def check_why(why, row, difference, leftover):
     amounts = [(part[1], Fraction(part[2])) for part in parts]
     assert sum(amount for _, amount in amounts) == difference
 
-    undone = [(cause, -Fraction(row["Adjustment: " + label])) for label, cause in CAUSES.items()]
+    undone = [(cause, -Fraction(row.get("Adjustment: " + label, 0))) for label, cause in CAUSES.items()]
     assert [each for each in amounts if each[0] != leftover] == [each for each in undone if each[1]]
     seen["several causes"] += len(amounts) > 2
 
 
-def check_student(categories, marks, worth, row, standing, listed, total, pass_mark, leftover):
+def check_student(categories, marks, worth, row, standing, listed, total, pass_mark, cap, leftover):
     averages, dropped, grade = old_standing(categories, marks)
-    added_up = sum(Fraction(cell) for cell in list(row.values())[2:] if cell)
+    added_up = add_up(row)
     earned = sum(Fraction(row[a.name] or 0) for a in marks)
 
     expected = []
@@ -195,10 +202,13 @@ def check_student(categories, marks, worth, row, standing, listed, total, pass_m
             continue
 
         scored = nearest(marks[a] / a.out_of * points)
-        assert Fraction(row[a.name]) == scored
+        assert Fraction(row[a.name]) == (min(scored, points) if cap else scored)
         if a in dropped and scored != nearest(rate * points):
             expected.append((a.name, "dropped score", nearest(rate * points) - scored))
             seen["dropped"] += 1
+        if cap and scored > points:
+            expected.append((a.name, "extra credit", scored - points))
+            seen["dropped and cut" if a in dropped else "cut"] += 1
 
     assert expected == [(item["assignment"], item["adjustment"], Fraction(item["points"]))
                         for item in listed if item["adjustment"] != "keeps pass or fail"]
@@ -292,7 +302,7 @@ def run(folder, total, pass_mark, out, *more):
     return subprocess.check_output([os.environ["PROGRAM"], folder, *options], encoding="utf-8")
 
 
-def check_course(folder, categories, assignments, students, total, pass_mark):
+def check_course(folder, categories, assignments, students, total, pass_mark, cap):
     folder.mkdir()
     write(folder / "categories.csv", [["category", "weight", "drop"], *categories])
     write(folder / "assignments.csv", [["assignment", "category", "out of"]]
@@ -301,13 +311,21 @@ def check_course(folder, categories, assignments, students, total, pass_mark):
           + [[i, f"طالب, {i}", *marks.values()] for i, marks in enumerate(students)])
 
     out = folder / "new"
-    check_results(out, run(folder, total, pass_mark, out), categories, assignments, students, total, pass_mark)
+    printed = run(folder, total, pass_mark, out, *cap)
+    check_results(out, printed, categories, assignments, students, total, pass_mark, cap)
 
 
-def check_results(out, printed, categories, assignments, students, total, pass_mark):
+def check_cap_changes_no_total(whole, capped):
+    for was, now in zip(read(whole / "gradebook.csv"), read(capped / "gradebook.csv")):
+        assert add_up(was) == add_up(now)
+        assert all(now[heading] == was[heading] for heading in was if heading.startswith("Adjustment: "))
+
+
+def check_results(out, printed, categories, assignments, students, total, pass_mark, cap):
     possible, *rows = read(out / "gradebook.csv")
     worth = point_values(categories, assignments, total)
     assert list(possible.items())[2:2 + len(worth)] == [(a.name, str(worth[a])) for a in worth]
+    assert ("Adjustment: extra credit" in possible) == bool(cap)
     assert sum(map(int, list(possible.values())[2:])) == total
     assert all((worth[a] > 0) == (a.category.weight > 0) for a in assignments)
     assert {row["assignment"]: int(row["points"]) for row in read(out / "points.csv")} \
@@ -323,7 +341,7 @@ def check_results(out, printed, categories, assignments, students, total, pass_m
     assert len(rows) == len(standings) == len(students)
     for i, (marks, row, standing) in enumerate(zip(students, rows, standings)):
         assert (row["id"], row["name"], standing["id"]) == (str(i), f"طالب, {i}", str(i))
-        check_student(categories, marks, worth, row, standing, listed[str(i)], total, pass_mark, leftover)
+        check_student(categories, marks, worth, row, standing, listed[str(i)], total, pass_mark, cap, leftover)
 
     check_summary(printed, standings)
     policies = (out / "by-hand.txt").read_text("utf-8")
@@ -331,7 +349,7 @@ def check_results(out, printed, categories, assignments, students, total, pass_m
     check_teacher_can_grade(policies, categories, total, pass_mark)
 
 
-def mark_after(mark, cell, out_of, points):
+def mark_after(mark, cell, out_of, points, cap):
     """Returns what a cell of the platform's gradebook makes of a mark, or None if it's unclear."""
     if cell == "":
         return mark if mark in UNGRADED else None
@@ -339,6 +357,8 @@ def mark_after(mark, cell, out_of, points):
         return WORDS[cell]
     number = Fraction(cell)
     if mark not in UNGRADED and nearest(mark / out_of * points) == number:
+        return mark
+    if cap and mark not in UNGRADED and mark > out_of and number == points:
         return mark
     if number == 0:
         return None if mark == "EX" else number
@@ -350,14 +370,14 @@ def mark_after(mark, cell, out_of, points):
     return None
 
 
-def fill_in(rng, row, marks, worth):
+def fill_in(rng, row, marks, worth, cap):
     """Changes some of a row's cells as a teacher might, and returns the student's new marks."""
     updated = dict(marks)
     for a, points in worth.items():
         if rng.random() < 0.3:
             number = as_text(Fraction(rng.randint(0, 105 * points), 100))
             cell = rng.choice([number] * 8 + ["", "0", *WORDS])
-            mark = mark_after(marks[a], cell, a.out_of, points)
+            mark = mark_after(marks[a], cell, a.out_of, points, cap)
             if mark is not None:
                 row[a.name], updated[a] = cell, mark
     return updated
@@ -392,19 +412,19 @@ def check_update_summary(printed, categories, worth, recorded, students, pass_ma
     assert table_after(printed, "These standings changed.") == moved
 
 
-def check_update(rng, folder, last_out, categories, assignments, recorded, total, pass_mark):
+def check_update(rng, folder, last_out, categories, assignments, recorded, total, pass_mark, cap):
     """Updates `folder` from a filled-in copy of the last gradebook.csv. Returns the new folder and marks."""
     worth = point_values(categories, assignments, total)
     possible, *rows = read(last_out / "gradebook.csv")
-    students = [fill_in(rng, row, marks, worth) for row, marks in zip(rows, recorded)]
+    students = [fill_in(rng, row, marks, worth, cap) for row, marks in zip(rows, recorded)]
     rows.append({**dict.fromkeys(possible, ""), "id": len(rows), "name": f"طالب, {len(rows)}"})
-    students.append(fill_in(rng, rows[-1], dict.fromkeys(assignments, ""), worth))
+    students.append(fill_in(rng, rows[-1], dict.fromkeys(assignments, ""), worth, cap))
 
     file, out, plain = folder / "platform.csv", folder / "updated", folder / "plain"
     headings = rng.sample(list(possible), len(possible))
     shuffled = rng.sample([possible, *rows], len(rows) + 1)
     write(file, [headings] + [[row[heading] for heading in headings] for row in shuffled])
-    printed = run(folder, total, pass_mark, out, "--update", file)
+    printed = run(folder, total, pass_mark, out, "--update", file, *cap)
     check_update_summary(printed, categories, worth, recorded, students, pass_mark)
 
     # No score is lost, and each mark is recorded exactly.
@@ -413,34 +433,44 @@ def check_update(rng, folder, last_out, categories, assignments, recorded, total
         for a in assignments:
             assert scores[a.name] == ("" if marks[a] == "pending" else as_text(marks[a]))
             if row[a.name] and row[a.name] not in WORDS:
-                assert Fraction(points[a.name]) == Fraction(row[a.name])
+                entered = Fraction(row[a.name])
+                assert Fraction(points[a.name]) == (min(entered, worth[a]) if cap else entered)
 
     # The five files are a plain run's, so every rule of the move holds.
-    printed_plainly = run(out, total, pass_mark, plain)
+    printed_plainly = run(out, total, pass_mark, plain, *cap)
     assert all(path.read_bytes() == (out / path.name).read_bytes() for path in plain.iterdir())
     assert re.findall("(?s)Check:.*Saved in", printed) == re.findall("(?s)Check:.*Saved in", printed_plainly)
-    check_results(out, printed_plainly, categories, assignments, students, total, pass_mark)
+    check_results(out, printed_plainly, categories, assignments, students, total, pass_mark, cap)
     return out, students
 
 
-for seed in range(200):
+def check_random_course(folder, seed, cap):
     rng = random.Random(seed)
     pass_mark = rng.choice(PASS_MARKS) / 100
     most = rng.choice([6, 6, 12])
     categories, assignments, students = draw_course(rng, rng.randint(1, 5), most, 30, pass_mark)
     total = max(len(assignments), rng.choice([1, len(assignments) + 3, 37, 100, 1000]))
-    print("seed", seed)
-    folder = Path(f"course-{seed}")
-    check_course(folder, categories, assignments, students, total, pass_mark)
+    print("seed", seed, *cap)
+    check_course(folder, categories, assignments, students, total, pass_mark, cap)
 
     # Only a large total makes a score round down.
     last_out = folder / "new"
     for _ in range(3 if seed < 40 or total == 1000 else 0):
-        folder, students = check_update(rng, folder, last_out, categories, assignments, students, total, pass_mark)
+        folder, students = check_update(rng, folder, last_out, categories, assignments, students, total, pass_mark, cap)
         last_out = folder
 
+
+for seed in range(200):
+    whole, capped = Path(f"course-{seed}"), Path(f"capped-{seed}")
+    check_random_course(whole, seed, [])
+    if seed < 60:
+        check_random_course(capped, seed, CAP)
+        check_cap_changes_no_total(whole / "new", capped / "new")
+
 sixty = Fraction(60, 100)
-check_course(Path("large"), *draw_course(random.Random(0), 20, 20, 1000, sixty), 1_000_000, sixty)
+large = draw_course(random.Random(0), 20, 20, 1000, sixty)
+check_course(Path("large"), *large, 1_000_000, sixty, [])
+check_course(Path("large-capped"), *large, 1_000_000, sixty, CAP)
 for case in ["raised", "lowered", "no grade", "held at a minimum", "dropped", "several causes",
-             "near the weights", "a larger total helps", "no total helps", "ceil", "floor"]:
+             "near the weights", "a larger total helps", "no total helps", "ceil", "floor", "cut", "dropped and cut"]:
     assert seen[case] >= 20, (case, seen)

@@ -40,4 +40,8 @@ for taken in first link; do
   diff -r new empty
 done
 
+# --cap-scores takes no value, so the folder can follow it.
+"$PROGRAM" --cap-scores old --total 100 --pass 60 --out capped > printed
+grep -q 'Adjustment: extra credit' capped/gradebook.csv
+
 "$PROGRAM" --help | grep -q usage
