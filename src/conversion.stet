@@ -18,6 +18,9 @@ pub type Conversion {
     transcript.keeps_result(each.total_units(), each.grade, @plan.total, @pass_mark)
   }
   claim every each in @transcripts { agrees_with_listed(each, @pass_mark) }
+  claim every each in @transcripts {
+    if @caps_scores { each.is_within_points() } else { each.extra_units() == 0 }
+  }
 
 // The current gradebook shows results that its scores don't give, so it may grade another way.
 pub data ResultsDiffer { students: List<DifferingResult> }
@@ -91,3 +94,12 @@ pub fn convert(course: Course, total: Total, pass_mark: PassMark, caps_scores: B
 }
 
 pub fn Conversion.pass_line(self) -> Points { transcript.pass_line(@plan.total, @pass_mark) }
+
+// The cap changes nobody's total.
+pub proof fn capping_keeps_every_total(course: Course, total: Total, pass_mark: PassMark) {
+  require course.categories.any(category => category.weight > 0)
+  claim if convert(course, total, pass_mark, false) returns whole
+      and convert(course, total, pass_mark, true) returns capped {
+    every i, each in whole.transcripts { capped.transcripts[i].total_units() == each.total_units() }
+  }
+}

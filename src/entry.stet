@@ -140,10 +140,45 @@ pub proof fn a_number_keeps_its_points(points: Points, recorded: Mark, line: Lin
 
 // What the gradebook shows for a mark leaves that mark exactly as it was, so no number of updates
 // can make it drift.
-pub proof fn an_untouched_cell_keeps_its_mark(recorded: Mark, line: Line, worth: Worth) {
+pub proof fn an_untouched_cell_keeps_its_mark(
+  recorded: Mark,
+  line: Line,
+  worth: Worth,
+  caps_scores: Bool,
+) {
   require line.worth == worth and line.shows_what_was_earned(recorded)
 
   spec untouched = if line.earned is some(points) { Entry.number(points) } else { Entry.empty }
 
-  claim if untouched.mark(recorded, line.assignment, worth, false) returns mark { mark == recorded }
+  claim if untouched.mark(recorded, line.assignment, worth, caps_scores) returns mark {
+    mark == recorded
+  }
+}
+
+// With a cap, the new cell has as much of the number as fits, and the rest is extra credit. Only a
+// cell that has just its full points can keep more than that.
+pub proof fn a_capped_number_keeps_its_points(
+  points: Points,
+  recorded: Mark,
+  line: Line,
+  worth: Worth,
+) {
+  require line.worth == worth and line.extra_credit == 0
+  require Entry.number(points).mark(recorded, line.assignment, worth, true) returns mark
+    and line.shows_what_was_earned(mark)
+
+  claim line.capped().earned?.units == min(points.units, 100 * worth)
+  claim if points.units != 100 * worth {
+    line.capped().extra_credit.units == max(points.units - 100 * worth, 0)
+  }
+}
+
+// Nobody loses their extra credit to an update that left its cell alone.
+pub proof fn a_capped_cell_keeps_its_mark(recorded: Mark, line: Line, worth: Worth) {
+  require line.worth == worth and line.shows_what_was_earned(recorded)
+
+  claim if line.capped().earned is some(points)
+      and Entry.number(points).mark(recorded, line.assignment, worth, true) returns mark {
+    mark == recorded
+  }
 }

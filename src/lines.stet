@@ -114,14 +114,12 @@ pub spec fn Line.is_capped_from(self, whole: Line) -> Bool {
     }
 }
 
-pub fn Line.cap(edit self) {
-  claim @is_capped_from(old self)
+pub fn Line.capped(self) -> Line {
+  claim result.is_capped_from(self)
 
-  full = full_points(@worth)
-  if @earned is some(earned) and earned > full {
-    @extra_credit += earned - full
-    @earned = full
-  }
+  whole = @earned else return self
+  earned = min(whole, full_points(@worth))
+  Line { ..self, earned, extra_credit: @extra_credit + whole - earned }
 }
 
 pub fn full_points(worth: Int) -> Points { Points.units(100 * worth) }

@@ -25,8 +25,8 @@ test "a dropped score stays as it was earned, and is topped up if it's below the
 }
 
 fn capped(mark: Mark, worth: Int = 50) -> (Points?, Points) {
-  var line = convert(quiz, worth, mark, false, Rate { basis: :course_grade, value: Fraction(2, 1) })
-  line.cap()
+  rate = Rate { basis: :course_grade, value: Fraction(2, 1) }
+  line = convert(quiz, worth, mark, false, rate).capped()
   (line.earned, line.extra_credit)
 }
 

@@ -91,6 +91,8 @@ fn possible_row(plan: Plan, adjustment_count: Size) -> List<Text> {
 }
 
 fn gradebook_row(transcript: Transcript, caps_scores: Bool) -> List<Text> {
+  // Extra credit with no column would be lost.
+  proved require caps_scores or transcript.extra_units() == 0
   claim result.size >= 2 and result[0] == transcript.student.id
   claim added_up(result[2..]) == transcript.total_units()
   claim shows_each_amount(result[2..], transcript, caps_scores)
@@ -121,8 +123,11 @@ fn earned_cells(transcript: Transcript) -> List<Text> {
 }
 
 fn adjustment_cells(transcript: Transcript, caps_scores: Bool) -> List<Text> {
+  proved require caps_scores or transcript.extra_units() == 0
   claim added_up(result)
-    == Kind.all.sum(kind => transcript.adjusted_units(kind)) + transcript.correction.units
+    == Kind.all.sum(kind => transcript.adjusted_units(kind))
+      + transcript.extra_units()
+      + transcript.correction.units
 
   var amounts = Kind.all.map(kind => transcript.adjusted(kind))
   if caps_scores { amounts.push(transcript.extra_credit()) }

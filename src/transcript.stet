@@ -181,6 +181,7 @@ fn section_lines(
 pub fn convert(student: Student, plan: Plan, pass_mark: PassMark) -> Transcript {
   claim result.student == student and result.sections.size == plan.sections.size
   claim result.grade == weighted.course_grade(plan.categories(), student)
+  claim result.extra_units() == 0
 
   // Nobody's pass or fail changes.
   claim keeps_result(result.total_units(), result.grade, plan.total, pass_mark)
@@ -219,12 +220,24 @@ pub fn convert(student: Student, plan: Plan, pass_mark: PassMark) -> Transcript 
   Transcript { student, grade, sections, correction }
 }
 
+// No score is above its assignment's points.
+pub spec fn Transcript.is_within_points(self) -> Bool {
+  every section in @sections {
+    every line in section {
+      if line.earned is some(earned) { earned.units <= 100 * line.worth }
+    }
+  }
+}
+
 // Capping comes after the other adjustments are worked out, so that it can't change them.
-pub fn Transcript.capped(take self) -> Transcript {
-  var sections = take @sections
-  for edit section in sections {
-    for edit line in section { line.cap() }
+pub fn Transcript.capped(self) -> Transcript {
+  claim result.student == @student and result.grade == @grade and result.correction == @correction
+  claim result.total_units() == @total_units()
+  claim result.is_within_points()
+  claim result.sections.size == @sections.size and every i, section in @sections {
+    result.sections[i].size == section.size
+      and every j, line in section { result.sections[i][j].is_capped_from(line) }
   }
 
-  Transcript { student: @student, grade: @grade, sections, correction: @correction }
+  Transcript { ..self, sections: @sections.map(section => section.map(line => line.capped())) }
 }
