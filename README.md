@@ -55,11 +55,21 @@ A student with no grade has no result, so blank theirs, or fill in their scores.
 |-|-|
 | excused work, awaiting a grade | The assignment's points times the student's average in its category, or else their course grade, or else the pass mark |
 | dropped score | What raises that score to the student's average in its category |
+| extra credit | Only with `--cap-scores`: what a score earned above its assignment's points |
 | keeps pass or fail | Only if the new point values would change the result: the least that takes the student back across the pass mark. It can be negative |
 
 A name, an id or a heading that a spreadsheet would run as a formula gets a `'` in front, so `@amal` is
 written as `'@amal`. One can also be inside an id, wherever a formula could start, so `b;=c` is written
 as `b;'=c`. The summary lists each assignment and id that got one. Remove it before importing.
+
+## Keeping scores within their points
+If the platform rejects a score above its assignment's points, add `--cap-scores`. For 12 of 10 on a
+20-point quiz, the cell is then 20.00, and the other 4.00 goes in "Adjustment: extra credit". Totals and
+the other adjustments stay the same. The earned points and the unadjusted standing come from the capped
+cells, and "why" gains `extra credit would be cut off (-4.00)`.
+
+**Give it to every later update too.** Without it, a file that has the extra credit column is refused.
+If that column was removed, each capped cell is taken for a score that was lowered to full marks.
 
 ## Updating the adjustments
 Adjustments go stale with each new grade. To work them out again, save the platform's gradebook, shaped
@@ -73,13 +83,14 @@ updated scores.csv, so it's the folder to give the next update. Those three have
 spreadsheet may run a name in them that looks like a formula. Any `result` is checked against the
 recorded marks, and isn't carried forward.
 
-Columns and students may come in any order, and with or without a `'` that gradebook.csv added. The four
+Columns and students may come in any order, and with or without a `'` that gradebook.csv added. The
 adjustment columns are ignored, and may be absent. Recorded names stay. An unknown id is a new student,
 who goes at the end, and whose work starts out awaiting a grade.
 
 | A cell that has | Does this |
 |-|-|
 | what the recorded score earns | Keeps that score exactly as it was marked |
+| just the assignment's points, with `--cap-scores` | Also keeps a score that's above full marks. To lower one to exactly full marks, change it in scores.csv |
 | another number | Records number / points x "out of", rounded up to four decimal places, or down if only that earns the same number |
 | `EX`, `excused`, `pending` or `missing` | The same as in scores.csv |
 | nothing | Leaves excused or awaiting work as it was |
@@ -129,6 +140,9 @@ Proved, of every conversion that finishes, starting from the scores as they were
   grade and uncorrected points are both at least as high.
 - **Earned points** are the score's own percentage of the assignment's points, to the nearest
   hundredth, and its cell has no adjustment mixed in. Work with no grade earns nothing.
+- **The cap.** With `--cap-scores`, no score's cell is above its assignment's points. Just what was
+  earned above them moves to extra credit, whose sum has a cell of its own. Every student's total, and
+  each of their other adjustments, is what it would be without the option.
 - **Point values** are whole, and the "Points possible" row adds up to exactly the total. An
   assignment is worth at least a point if its category has any weight, and otherwise nothing. A total
   is refused only if it's too small for that.
@@ -141,17 +155,19 @@ Proved, of every conversion that finishes, starting from the scores as they were
   hundredth.
 
 Proved of each cell of an update, once it has been read and matched to a recorded mark:
-- **No score is lost.** A number that's accepted becomes a score that earns just that number. A number
-  that's scaled back is rounded as above. Of the numbers that an allowed score earns,
-  only a 0 over excused work is refused.
-- **An untouched cell keeps its mark.** What a score earns keeps that score exactly, and an empty cell
-  keeps excused or awaiting work. An empty cell over a score is refused.
+- **No score is lost.** A number that's accepted becomes a score that earns just that number, unless
+  it's a capped cell that keeps a higher one. With `--cap-scores`, any of the number that's above the
+  points becomes extra credit. A number that's scaled back is rounded as above. Of the numbers that an
+  allowed score earns, only a 0 over excused work is refused.
+- **An untouched cell keeps its mark.** What a score earns keeps that score exactly, and with
+  `--cap-scores` so does its capped cell. An empty cell keeps excused or awaiting work, and over a score
+  it's refused.
 
 Only tested:
 - The rest of an update: reading its cells, matching students and columns, putting each mark in its
   place, the other refusals, the summary, and that scores.csv reads back as the same marks. So it's only
   tested that its five files are those of a plain run on its folder.
-- That the command uses the pass mark that it read, and the words of each refusal.
+- That the command uses the pass mark that it read, that it caps just when asked, and the words of each refusal.
 - That a line is printed for each student whom the check on listed results picks out.
 - Reading the files, and that a conversion finishes and isn't refused for a `result` that agrees.
 - That work with no grade never leaves a student with fewer points than a zero for it would.
@@ -165,7 +181,9 @@ Only tested:
 
 test/model.py works out the grades, the point values and the adjustments separately, in exact
 fractions, for 200 random courses with various pass marks and a large one. It checks the written files
-and the summary against those. It also takes over 40 of the courses through three updates each.
+and the summary against those. It also takes over 40 of the courses through three updates each, and
+runs 60 of them and the large one again with `--cap-scores`.
 
 10,000 students with 200 assignments each take about 2 seconds and 1 GB of memory, or twice that if
 nearly all of the work is awaiting a grade. An update of that size takes up to 3 seconds and 1.5 GB.
+If `--cap-scores` cuts every score, either takes about 5 seconds and 1.5 GB.
