@@ -133,35 +133,39 @@ Proved, of every conversion that finishes, starting from the scores as they were
 - **Work with no grade.** A student with no score below the pass mark has enough points to pass,
   however much of their work is excused or awaiting a grade.
 - **Adjustments.** Excused work and work awaiting a grade get the amount above, rounded up to a
-  hundredth, and a dropped score gets it to the nearest hundredth. Each is of the right kind, and no
-  other score has one. In gradebook.csv, each kind's sum has a cell of its own.
-- **Corrections.** There's one only if the result would change without it, and it's no larger than it
-  has to be. It takes nothing from a student who is passing, and puts nobody ahead of a student whose
-  grade and uncorrected points are both at least as high.
+  hundredth, and a dropped score gets it to the nearest hundredth. Each is of the right kind, and a
+  score that isn't dropped gets none of the three.
+- **"Keeps pass or fail."** A student gets this adjustment only if their result would change without it,
+  and it's no larger than it has to be. It takes nothing from a student who is passing. It puts nobody
+  ahead of a student who had at least as high a grade and, before it, at least as many points.
 - **Earned points** are the score's own percentage of the assignment's points, to the nearest
-  hundredth, and its cell has no adjustment mixed in. Work with no grade earns nothing.
+  hundredth, before any cap. A score's cell has no adjustment mixed in. Work with no grade earns nothing.
 - **The cap.** With `--cap-scores`, no score's cell is above its assignment's points. Just what was
-  earned above them moves to extra credit, whose sum has a cell of its own. Every student's total, and
-  each of their other adjustments, is what it would be without the option.
+  earned above them moves to extra credit, whose sum has a cell of its own. For the same marks, the
+  option changes nobody's total and no other adjustment. In an update it can change the marks, and so
+  a total: a cell that was lowered to just its full points keeps the higher score.
 - **Point values** are whole, and the "Points possible" row adds up to exactly the total. An
   assignment is worth at least a point if its category has any weight, and otherwise nothing. A total
-  is refused only if it's too small for that.
-- **Weights.** If every category's exact share covers a point for each of its assignments, each is
-  within a point of that share. Otherwise, only a category at its minimum can be a whole point over.
-  The others share the rest evenly: if one gave a point to any other category, it would have fewer
-  points for its weight than that one. The same holds for the assignments within a category, going by
-  what they were out of.
-- **Why.** The amounts add up to the earned points less the current grade, in points to the nearest
-  hundredth.
+  of up to 1,000,000 is refused only if it's too small for that.
+- **Weights.** Each category is within a point of its exact share of the total, unless some category's
+  share is too small to give each of its assignments a point. Then only a category that's held at that
+  minimum can be a point or more over, and the others share the rest by weight, apart from rounding.
+  The same holds for the assignments within a category, going by what they were out of.
+- **Why.** The amounts under "why" add up to the difference between a student's earned points and what
+  their current grade is worth in points, to the nearest hundredth.
 
 Proved of each cell of an update, once it has been read and matched to a recorded mark:
-- **No score is lost.** A number that's accepted becomes a score that earns just that number, unless
-  it's a capped cell that keeps a higher one. With `--cap-scores`, any of the number that's above the
-  points becomes extra credit. A number that's scaled back is rounded as above. Of the numbers that an
+- **A cell keeps its points.** A number that's accepted becomes a score that earns just that number,
+  unless it's a capped cell that keeps a higher one. With `--cap-scores`, the part above the assignment's
+  points becomes extra credit. A new score is rounded as the table above says. Of the numbers that an
   allowed score earns, only a 0 over excused work is refused.
-- **An untouched cell keeps its mark.** What a score earns keeps that score exactly, and with
-  `--cap-scores` so does its capped cell. An empty cell keeps excused or awaiting work, and over a score
-  it's refused.
+- **An untouched cell keeps its mark.** A cell that still has the number that was written keeps its
+  score exactly. So does a capped one, with `--cap-scores`. An empty cell keeps excused or awaiting
+  work, and over a score it's refused.
+
+A new score isn't always the very mark that the teacher gave: 19 of 30, entered as 21.53 of 34 points,
+is recorded as 18.9971. That can change which score is dropped, and whether a student passes. To keep
+the exact mark, put it in scores.csv as well, before the update.
 
 Only tested:
 - The rest of an update: reading its cells, matching students and columns, putting each mark in its
@@ -173,8 +177,9 @@ Only tested:
 - That work with no grade never leaves a student with fewer points than a zero for it would.
 - Which assignment or category gets a spare point, and the percentages shown.
 - The warning about the one-point minimum, and the causes that "why" names.
-- Writing gradebook.csv's cells as CSV, and that each is under the right heading. The proofs stop at
-  the text of those cells. For the other files and the summary, they stop before any text is made.
+- That each score, adjustment and "Points possible" value is under the right heading in gradebook.csv.
+- Writing gradebook.csv as CSV. The proofs stop at the text of its cells. For the other files and the
+  summary, they stop before any text is made.
 - That the summary lists just the ids and assignments that were given a `'`.
 - That the results are private and overwrite nothing. Saving all of the files or none is tested under
   simulated crashes and disk failures.
