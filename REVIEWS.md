@@ -62,3 +62,60 @@ Worst first. The pass mark is 60% in each.
 Two settled limits behave as README.md says: 8 on an assignment worth 0 points is refused, and so is an
 update of a course with both `@a` and `'@a`. A file in the gradebook folder that's a link out of it is
 refused too, with advice about package.stet that a teacher can't use.
+
+## 2027-01-08, a second review, at 0b6eadd
+**One bug found,** in what by-hand.txt tells teachers to do. I found no wrong number in the tables.
+
+### The bug
+**Excusing work as by-hand.txt says counts it twice, and can pass a failing student.**
+- *Input.* One category has no drop, and Q1 and Q2, each out of 10. scores.csv has the row `1,Amal,5,`,
+  so Q2 is awaiting a grade. Run with `--total 100 --pass 60`. Amal has 25.00 for Q1 and a placeholder of
+  25.00 for Q2, and fails. A teacher then excuses her from Q2, following by-hand.txt.
+- *The right answer.* She still **fails with 50.00**, since her only score is 50%. `--update` with `EX`
+  gives that: 25.00 for excused work, and 0.00 for awaiting a grade. SPEC.md asks for the policies that
+  teachers must apply by hand, so they have to give the same.
+- *What the program did.* Its policy says to "Leave the score empty, and add the assignment's points x the
+  student's average" to the excused column. It says to subtract a placeholder only when a grade is entered
+  or the work is never handed in. So she keeps both credits, and **passes with 75.00** until the next
+  update. All ungraded work has a placeholder, so this happens whenever any is excused by hand. In
+  example/, excusing 004's Final app takes him from 77.59 to 103.99 of 100.
+
+### What was tried
+- Following by-hand.txt to the letter, to excuse work, enter a score and add an assignment, and comparing
+  the totals with the program's own.
+- Every id of up to 4 characters (67,242) and every heading of up to 3 (3,738), from 18 characters such as
+  quotes, separators, formula signs and NUL, with no whitespace at the ends. The summary listed as many
+  as were altered, and an update gave the same gradebook.csv. No odd name changed an id or an amount.
+- Options in different orders, 18 odd names for folders and files, `.`, `..`, and empty paths.
+- UTF-16, Windows Arabic, bare CRs, `sep=;`, decimal commas, `50%`, `5/10`, an unclosed quote, a repeated
+  header and a terminal escape in scores.csv. All were refused.
+- A run killed while saving. It left only a private, hidden folder, which the next run removed.
+- For 100 students: 5,000 assignments at the one-point minimum, 2,500 drops, and 1,000 categories. Also an
+  update with 400,000 unclear cells. Each took under a second.
+
+### For the owner to decide
+These add to the ten above, worst first. Each has one category with no drop, quizzes out of 10, and
+`--total 100 --pass 60`.
+
+11. **A teacher who enters grades by hand can get the opposite result from an update.** by-hand.txt says
+    that "the grade decides" only of students who have a correction today. With marks of 2, 8 and awaiting,
+    a new 8 makes 59.60 points, which it calls a fail, though the grade passes at 60.00%. Marks of 10, 7
+    and a new 0.9 make 60.07, though the grade fails at 59.66%. Should that rule be given for everyone?
+12. **Rounding can move a student by 12 points, with no "Check:".** Of 70 equal quizzes, the first 30 get
+    2 points and the rest get 1. A student with 3s on the first 30 and 10s after goes from 70% to 60%. One
+    with 10s and then 3s goes from 60% to 72%. Both still pass, and only standings.csv shows the second.
+    Should a larger `--total` be advised here too?
+13. **Adding an assignment as by-hand.txt says can inflate old scores.** It says to move points within the
+    category, but not to scale the cells that are filled in. Two 5s are 25.00 of 50 each. With a third
+    quiz they're 25.00 of 34 and of 33. An update refuses that until the quiz is added to the folder's
+    files. Then it records 7.353 and 7.5758, and a fail at 50% passes at 74.64%. The summary lists those.
+14. **A different `--pass` in a later update changes results without a word.** Marks of 5 and 6 fail at 55%.
+    Update their update's folder with `--pass 50`, and they pass. The summary says only "Updated 1 student,
+    with 0 new scores", and doesn't show the pass mark. A different `--total` is refused.
+15. **An update doesn't notice that a row has another student's name.** Swap two rows except for their ids,
+    as a sort that missed that column does. Each student gets the other's new scores, and one fails on
+    them. The summary lists the standing, but not that the names differ.
+16. **Any unknown id becomes a student,** even an "Average" row, or a second row for 1 with an invisible
+    right-to-left mark after the id. The summary lists that one as a new student 1, who has the new score.
+
+Item 9 holds for an update's file too: with no adjustment columns, a last cell cut from 45 to 4 is accepted.
