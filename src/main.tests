@@ -1120,3 +1120,58 @@ test "an update with the cap records a number above the points in full" with sce
     expect lines_of("gradebook.csv")[2] == "001,Amal,20.00,20.00,54.00,0.00,0.00,0.00,5.00,0.00"
   })
 }
+
+// Replaces the example with one category of quizzes, named Q1, Q2 and so on.
+fn with_quizzes(out_ofs: [Int], drops: Int, rows: Str, scene: fn()) {
+  titles = List.filled_by(out_ofs.size, i => "Q{i + 1}")
+  work = List.filled_by(out_ofs.size, i => "{titles[i]},Quizzes,{out_ofs[i]}\n")
+  with_example(() => {
+    write_file("old/categories.csv", "category,weight,drop\nQuizzes,100,{drops}\n")
+    write_file("old/assignments.csv", "assignment,category,out of\n{work.join("")}")
+    write_file("old/scores.csv", "id,name,{titles.join(",")}\n{rows}")
+    scene()
+  })
+}
+
+test "a new mark that's just enough to pass still is, after its points were rounded"
+    with scenarios {
+  with_quizzes([30, 30, 30], 0, "001,Amal,,17,18\n", () => {
+    write_file("e.csv", "id,name,Q1,Q2,Q3\n,Points possible,34,33,33\n001,Amal,21.53,18.70,19.80\n")
+    expect printed_by(updating) == """
+      Updated 1 student, with 1 new score.
+
+      These standings changed.
+
+          id   was          now          name
+          001  fail 58.33%  pass 60.00%  Amal
+
+      Saved in new. Teachers should read by-hand.txt there.
+
+      """
+  })
+}
+
+test "rounding a new mark's points doesn't change which score is dropped" with scenarios {
+  with_quizzes([60, 15, 15], 1, "001,Amal,,5,15\n002,Omar,10,5,15\n", () => {
+    write_file(
+      "e.csv",
+      """
+        id,name,Q1,Q2,Q3
+        ,Points possible,134,33,33
+        001,Amal,44.67,11.00,33.00
+        002,Omar,44.67,11.00,33.00
+        """,
+    )
+    expect printed_by("old --total 200 --pass 60 --update e.csv --out new") == """
+      Updated 2 students, with 1 new score.
+
+      These marks changed.
+
+          id   was  now  assignment
+          002  10   20   Q1
+
+      Saved in new. Teachers should read by-hand.txt there.
+
+      """
+  })
+}
