@@ -138,6 +138,23 @@ pub proof fn a_number_keeps_its_points(points: Points, recorded: Mark, line: Lin
   claim line.earned == points
 }
 
+// A teacher who enters what a new whole mark earns gets that very mark recorded, as long as each
+// whole mark is worth at least a hundredth of a point.
+pub proof fn a_whole_mark_is_recorded_exactly(
+  given: Amount,
+  points: Points,
+  assignment: Assignment,
+  worth: Worth,
+  caps_scores: Bool,
+) {
+  require given.units % 10_000 == 0 and assignment.out_of.units <= 10_000 * 100 * worth
+  require earns(given.units, points, assignment, worth)
+
+  claim if Entry.number(points).mark(:awaiting, assignment, worth, caps_scores) returns mark {
+    mark == :score(given)
+  }
+}
+
 // What the gradebook shows for a mark leaves that mark exactly as it was, so no number of updates
 // can make it drift.
 pub proof fn an_untouched_cell_keeps_its_mark(
