@@ -25,6 +25,8 @@
 12. An update's five files are just what a plain run on its folder would write.
 13. With `--cap-scores`, no score in gradebook.csv is above its assignment's points.
 14. `--cap-scores` changes nobody's total, and no other adjustment.
+15. A new whole mark, entered as by-hand.txt says, is recorded exactly, if its assignment is out of at
+    most 100 times its points.
 
 ## Other rules
 - The current gradebook grades a category as the points scored out of the points possible, after

@@ -91,7 +91,7 @@ who goes at the end, and whose work starts out awaiting a grade.
 |-|-|
 | what the recorded score earns | Keeps that score exactly as it was marked |
 | just the assignment's points, with `--cap-scores` | Also keeps a score that's above full marks. To lower one to exactly full marks, change it in scores.csv |
-| another number | Records number / points x "out of", rounded up to four decimal places, or down if only that earns the same number |
+| another number | Records the score with the fewest decimal places, from none to four, that earns it. That's number / points x "out of", rounded up to those places, or down if only that earns the number |
 | `EX`, `excused`, `pending` or `missing` | The same as in scores.csv |
 | nothing | Leaves excused or awaiting work as it was |
 
@@ -101,6 +101,17 @@ It refuses these, names what's at fault, and writes nothing:
 - A recorded student who has no row. A spreadsheet may have turned 001 into 1.
 - An empty cell over a recorded score, a 0 over excused work (write `EX` or `missing`), or a number that
   no allowed score earns, such as 4.125.
+
+**A mark can't always be recovered from its points.** Enter them to the nearest hundredth, with a half
+going up. A new whole mark is then recorded exactly, if its assignment is out of at most 100 times its
+points. But two marks can earn the same points, and then an update may record the other one:
+- A mark with decimal places. On a quiz out of 10 that's worth 3 points, 5.99 earns 1.80, and becomes 6.
+- A mark on an assignment that's out of more than 100 times its points. 333 of 1,000 earns 1.00 of 3
+  points, and becomes 334.
+- A mark that replaces one with the same points. The cell looks untouched, so the recorded mark stays.
+
+That can change which score is dropped, and whether a student passes. To keep the exact mark, put it in
+scores.csv as well, before the update.
 
 On an assignment that's worth 0 points, a new 0 is a score of 0, and any other number is refused. A
 course with both `@a` and `'@a` needs one of them renamed before it can be updated.
@@ -159,13 +170,11 @@ Proved of each cell of an update, once it has been read and matched to a recorde
   unless it's a capped cell that keeps a higher one. With `--cap-scores`, the part above the assignment's
   points becomes extra credit. A new score is rounded as the table above says. Of the numbers that an
   allowed score earns, only a 0 over excused work is refused.
+- **A new whole mark is recorded exactly,** if the work was awaiting a grade, its cell has what the mark
+  earns to the nearest hundredth, and its assignment is out of at most 100 times its points.
 - **An untouched cell keeps its mark.** A cell that still has the number that was written keeps its
   score exactly. So does a capped one, with `--cap-scores`. An empty cell keeps excused or awaiting
   work, and over a score it's refused.
-
-A new score isn't always the very mark that the teacher gave: 19 of 30, entered as 21.53 of 34 points,
-is recorded as 18.9971. That can change which score is dropped, and whether a student passes. To keep
-the exact mark, put it in scores.csv as well, before the update.
 
 Only tested:
 - The rest of an update: reading its cells, matching students and columns, putting each mark in its

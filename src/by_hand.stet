@@ -39,6 +39,11 @@ fn introduction(conversion: Conversion) -> Text {
     The update replaces any adjustments that you made by the policies below. It
     refuses a FILE whose assignments or point values aren't those in points.csv.
 
+    An update records the simplest score that earns a cell's points. So first write
+    a score in GRADEBOOK's scores.csv too if it isn't a whole number, if it earns the
+    same points as the score that's there, or if its assignment was out of more than
+    100 times its points.
+
     Below, a student's "average" in a category is the sum of their scores as they
     were marked, divided by the sum of what those were out of, on graded work that
     isn't dropped. Use the scores in scores.csv, since the platform's points can
@@ -62,8 +67,9 @@ fn weights(conversion: Conversion) -> Text? {
   """
     Weights
     The weights now live in the point values, which are in points.csv. Enter a new
-    score as score / "was out of" x points. To add or remove an assignment, move
-    points within its category, so that the category's sum stays the same.
+    score as score / "was out of" x points, to the nearest hundredth, with a half
+    going up. To add or remove an assignment, move points within its category, so
+    that the category's sum stays the same.
     For a student's grade, still use the weights themselves:
 
     {listing(["weight", "category"], [:right], rows)}

@@ -70,3 +70,9 @@ test "a teacher is told about the extra credit column, and to keep the cap, only
   uncapped = policies_for(1, marks)
   expect not uncapped.contains("extra credit") and not uncapped.contains("--cap-scores")
 }
+
+test "a teacher is told how to enter a score so that an update records it exactly" {
+  text = policies_for(0, [:score(9), :score(9), :score(9)]).words().list().join(" ")
+  expect text.contains("x points, to the nearest hundredth, with a half going up")
+  expect text.contains("write a score in GRADEBOOK's scores.csv too if it isn't a whole number")
+}

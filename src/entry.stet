@@ -89,44 +89,82 @@ fn stands_for(
   points == earned or (caps_scores and points == min(earned, full_points(worth)))
 }
 
-// Rounding up comes first, so that points that are just on the pass mark don't fall under it.
+// The step of a score's last decimal place, in an Amount's units. It's larger for fewer places.
+spec fn step_of(score: Int) -> Int {
+  if score % 10_000 == 0 { return 10_000 }
+  if score % 1000 == 0 { return 1000 }
+  if score % 100 == 0 { return 100 }
+  if score % 10 == 0 { 10 } else { 1 }
+}
+
+// Many scores can earn the same points. The one that a teacher gave is most likely the one with the
+// fewest decimal places.
 fn score_earning(points: Points, assignment: Assignment, worth: Worth) -> Amount? {
   claim if result is some(score) { earns(score.units, points, assignment, worth) }
-  claim every score: Amount {
-    if earns(score.units, points, assignment, worth) { result is not none }
+  claim every other: Amount {
+    if earns(other.units, points, assignment, worth) {
+      result is some(score) and step_of(score.units) >= step_of(other.units)
+    }
   }
 
-  // It's points / worth x "out of" rounded up, or else one unit less if that doesn't earn them.
+  // At that many places, it's points / worth x "out of" rounded up, or else a step less if that
+  // doesn't earn them.
   claim every up: Amount {
-    exact = points.units * assignment.out_of.units
-    if result is some(score) and 100 * worth * (up.units - 1) < exact <= 100 * worth * up.units {
-      score.units
-        == if earns(up.units, points, assignment, worth) { up.units } else { up.units - 1 }
+    if result is some(score) {
+      step = step_of(score.units)
+      exact = points.units * assignment.out_of.units
+      if step_of(up.units) >= step
+          and 100 * worth * (up.units - step) < exact <= 100 * worth * up.units {
+        score.units
+          == if earns(up.units, points, assignment, worth) { up.units } else { up.units - step }
+      }
     }
   }
 
   if points == 0 { return 0 }
   if points < 0 or points > earned_by(max_amount, assignment, worth) { return none }
 
+  out_of = assignment.out_of.units
+  least = Fraction(2 * points.units - 1, 200 * worth).ceil_of(out_of)
+  beyond = Fraction(2 * points.units + 1, 200 * worth).ceil_of(out_of)
+  prove every score: Int {
+    earns(score, points, assignment, worth) == (least <= score < beyond)
+  }
+
   // The largest score's points may have been rounded up, and then they scale back to just past it.
-  share = Fraction(points.units, 100 * worth)
-  above = Amount.units(min(share.ceil_of(assignment.out_of.units), max_amount.units))
-  if earned_by(above, assignment, worth) == points { return above }
-
-  below = Amount.units(share.floor_of(assignment.out_of.units))
-  prove above.units == below.units + 1
-  proof only_the_nearest_matter(below.units, points, assignment, worth)
-  if earned_by(below, assignment, worth) == points { below } else { none }
-}
-
-// If any score earns the points, so does one of the two on either side of the exact score.
-proof fn only_the_nearest_matter(below: Int, points: Points, assignment: Assignment, worth: Worth) {
-  require 100 * worth * below <= points.units * assignment.out_of.units < 100 * worth * (below + 1)
-  claim every score: Amount {
-    if earns(score.units, points, assignment, worth) {
-      earns(below, points, assignment, worth) or earns(below + 1, points, assignment, worth)
+  scaled = min(Fraction(points.units, 100 * worth).ceil_of(out_of), max_amount.units)
+  prove 0 < least <= scaled <= beyond
+  prove every score: Int {
+    if score < max_amount.units {
+      (100 * worth * score >= points.units * out_of) == (score >= scaled)
     }
   }
+
+  Amount.units(try simplest_near(scaled, least, beyond))
+}
+
+// Rounds `scaled` to the fewest decimal places that leave it in least..beyond. Rounding up comes
+// first, so that points that are just on the pass mark don't fall under it.
+fn simplest_near(scaled: Int, least: Int, beyond: Int) -> Int? {
+  proved require 0 < least <= scaled <= beyond and scaled <= max_amount.units
+  claim if result is some(found) { least <= found < beyond and found <= max_amount.units }
+  claim every other in least..beyond { result is some(found) and step_of(found) >= step_of(other) }
+  claim every up: Amount {
+    if result is some(found) {
+      step = step_of(found)
+      if step_of(up.units) >= step and up.units - step < scaled <= up.units {
+        found == if up.units < beyond { up.units } else { up.units - step }
+      }
+    }
+  }
+
+  for step in [10_000, 1000, 100, 10, 1] {
+    above = scaled.round_up(step)
+    if above < beyond { return above }
+    if above - step >= least { return above - step }
+  }
+
+  none
 }
 
 // An update loses no score: the new gradebook shows the very number that was entered.

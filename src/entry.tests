@@ -23,11 +23,19 @@ test "under a cap, full points keep a score above full marks, and no other numbe
   expect mark_from("3", :score(12)) == :score(10)
 }
 
-test "another number is scaled back, and rounded up" {
+test "another number is scaled back to the fewest decimal places that earn it" {
   recorded: Mark = each(:awaiting, :excused, :score(9))
   expect mark_from("1.8", recorded) == :score(6)
-  expect mark_from("1", recorded) == :score(3.3334)
   expect mark_from("3.3", recorded) == :score(11)
+  expect mark_from("2.97", recorded, worth: 33) == :score(0.9)
+  expect mark_from("20", recorded, worth: 33) == :score(6.06)
+  expect mark_from("10.01", recorded, worth: 33) == :score(3.034)
+  expect mark_from("100.01", recorded, worth: 330) == :score(3.0307)
+}
+
+test "of two that earn it, the higher is taken" {
+  expect mark_from("1") == :score(3.34)
+  expect mark_from("1", out_of: 1000) == :score(334)
 }
 
 // Here a score of 0.0001 earns 0.03 points.

@@ -728,7 +728,7 @@ test "rounding in an update takes nobody across the pass mark" with scenarios {
       These standings changed.
 
           id  was       now          name
-          a   no grade  pass 60.00%  Amal
+          a   no grade  pass 60.06%  Amal
 
       Saved in new. Teachers should read by-hand.txt there.
 
@@ -1169,6 +1169,34 @@ test "rounding a new mark's points doesn't change which score is dropped" with s
 
           id   was  now  assignment
           002  10   20   Q1
+
+      Saved in new. Teachers should read by-hand.txt there.
+
+      """
+  })
+}
+
+test "a changed mark has the fewest decimal places, and an untouched one keeps its own"
+    with scenarios {
+  with_quizzes([10, 10, 10], 0, "001,Amal,5,5,5\n002,Omar,6.3324,5,5\n", () => {
+    write_file(
+      "e.csv",
+      """
+        id,name,Q1,Q2,Q3
+        ,Points possible,34,33,33
+        001,Amal,25.50,20.00,10.01
+        002,Omar,21.53,16.50,16.50
+        """,
+    )
+    expect printed_by(updating) == """
+      Updated 2 students, with 0 new scores.
+
+      These marks changed.
+
+          id   was  now    assignment
+          001  5    7.5    Q1
+          001  5    6.06   Q2
+          001  5    3.034  Q3
 
       Saved in new. Teachers should read by-hand.txt there.
 

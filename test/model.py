@@ -362,11 +362,12 @@ def mark_after(mark, cell, out_of, points, cap):
         return mark
     if number == 0:
         return None if mark == "EX" else number
-    exact = number / points * out_of / SMALLEST
-    for rounding in [math.ceil, math.floor]:
-        if nearest(rounding(exact) * SMALLEST / out_of * points) == number:
-            seen[rounding.__name__] += 1
-            return rounding(exact) * SMALLEST
+    for places in range(5):
+        for rounding in [math.ceil, math.floor]:
+            score = Fraction(rounding(number / points * out_of * 10**places), 10**places)
+            if nearest(score / out_of * points) == number:
+                seen.update([rounding.__name__, f"{places} places"])
+                return score
     return None
 
 
@@ -453,7 +454,7 @@ def check_random_course(folder, seed, cap):
     print("seed", seed, *cap)
     check_course(folder, categories, assignments, students, total, pass_mark, cap)
 
-    # Only a large total makes a score round down.
+    # Only a large total makes a score need all four decimal places.
     last_out = folder / "new"
     for _ in range(3 if seed < 40 or total == 1000 else 0):
         folder, students = check_update(rng, folder, last_out, categories, assignments, students, total, pass_mark, cap)
@@ -472,5 +473,6 @@ large = draw_course(random.Random(0), 20, 20, 1000, sixty)
 check_course(Path("large"), *large, 1_000_000, sixty, [])
 check_course(Path("large-capped"), *large, 1_000_000, sixty, CAP)
 for case in ["raised", "lowered", "no grade", "held at a minimum", "dropped", "several causes",
-             "near the weights", "a larger total helps", "no total helps", "ceil", "floor", "cut", "dropped and cut"]:
+             "near the weights", "a larger total helps", "no total helps", "ceil", "floor", "cut", "dropped and cut",
+             *(f"{places} places" for places in range(5))]:
     assert seen[case] >= 20, (case, seen)
