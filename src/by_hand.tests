@@ -76,3 +76,17 @@ test "a teacher is told how to enter a score so that an update records it exactl
   expect text.contains("x points, to the nearest hundredth, with a half going up")
   expect text.contains("write a score in GRADEBOOK's scores.csv too if it isn't a whole number")
 }
+
+// Returns the policy that has this title, on one line.
+fn policy(text: Str, title: Str) -> Text {
+  rest = text.cut_text(". {title}").1 else panic("there's no policy named {title}")
+  rest.cut_text("\n\n").0.words().list().join(" ")
+}
+
+// If she kept the placeholder beside its credit, Amal would pass with 5 of 10.
+test "a teacher who excuses work is told to take out what it had, and to work out the rest again" {
+  excusing = policy(policies_for(0, [:score(5), :score(5), :awaiting]), "Excused work")
+  expect excusing.contains("Take out any score that the work has")
+  expect excusing.contains(`subtract any placeholder from "Adjustment: awaiting a grade"`)
+  expect excusing.contains("work out the student's other adjustments again")
+}

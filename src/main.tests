@@ -1203,3 +1203,28 @@ test "a changed mark has the fewest decimal places, and an untouched one keeps i
       """
   })
 }
+
+test "work that's excused by an update loses its placeholder" with scenarios {
+  with_quizzes([10, 10], 0, "001,Amal,5,\n", () => {
+    write_file(
+      "e.csv",
+      """
+        id,name,Q1,Q2,Adjustment: excused work,Adjustment: awaiting a grade
+        ,Points possible,50,50,0,0
+        001,Amal,25.00,EX,25.00,0.00
+        """,
+    )
+    expect printed_by(updating) == """
+      Updated 1 student, with 0 new scores.
+
+      These marks changed.
+
+          id   was      now  assignment
+          001  pending  EX   Q2
+
+      Saved in new. Teachers should read by-hand.txt there.
+
+      """
+    expect lines_of("gradebook.csv")[2] == "001,Amal,25.00,,25.00,0.00,0.00,0.00"
+  })
+}
