@@ -302,14 +302,17 @@ def run(folder, total, pass_mark, out, *more):
     return subprocess.check_output([os.environ["PROGRAM"], folder, *options], encoding="utf-8")
 
 
-def check_course(folder, categories, assignments, students, total, pass_mark, cap):
-    folder.mkdir()
+def write_course(folder, categories, assignments, students):
+    folder.mkdir(exist_ok=True)
     write(folder / "categories.csv", [["category", "weight", "drop"], *categories])
     write(folder / "assignments.csv", [["assignment", "category", "out of"]]
           + [[a.name, a.category.name, a.out_of] for a in assignments])
     write(folder / "scores.csv", [["id", "name", *(a.name for a in assignments)]]
           + [[i, f"طالب, {i}", *marks.values()] for i, marks in enumerate(students)])
 
+
+def check_course(folder, categories, assignments, students, total, pass_mark, cap):
+    write_course(folder, categories, assignments, students)
     out = folder / "new"
     printed = run(folder, total, pass_mark, out, *cap)
     check_results(out, printed, categories, assignments, students, total, pass_mark, cap)
@@ -461,18 +464,23 @@ def check_random_course(folder, seed, cap):
         last_out = folder
 
 
-for seed in range(200):
-    whole, capped = Path(f"course-{seed}"), Path(f"capped-{seed}")
-    check_random_course(whole, seed, [])
-    if seed < 60:
-        check_random_course(capped, seed, CAP)
-        check_cap_changes_no_total(whole / "new", capped / "new")
+def main():
+    for seed in range(200):
+        whole, capped = Path(f"course-{seed}"), Path(f"capped-{seed}")
+        check_random_course(whole, seed, [])
+        if seed < 60:
+            check_random_course(capped, seed, CAP)
+            check_cap_changes_no_total(whole / "new", capped / "new")
 
-sixty = Fraction(60, 100)
-large = draw_course(random.Random(0), 20, 20, 1000, sixty)
-check_course(Path("large"), *large, 1_000_000, sixty, [])
-check_course(Path("large-capped"), *large, 1_000_000, sixty, CAP)
-for case in ["raised", "lowered", "no grade", "held at a minimum", "dropped", "several causes",
-             "near the weights", "a larger total helps", "no total helps", "ceil", "floor", "cut", "dropped and cut",
-             *(f"{places} places" for places in range(5))]:
-    assert seen[case] >= 20, (case, seen)
+    sixty = Fraction(60, 100)
+    large = draw_course(random.Random(0), 20, 20, 1000, sixty)
+    check_course(Path("large"), *large, 1_000_000, sixty, [])
+    check_course(Path("large-capped"), *large, 1_000_000, sixty, CAP)
+    for case in ["raised", "lowered", "no grade", "held at a minimum", "dropped", "several causes",
+                 "near the weights", "a larger total helps", "no total helps", "ceil", "floor", "cut", "dropped and cut",
+                 *(f"{places} places" for places in range(5))]:
+        assert seen[case] >= 20, (case, seen)
+
+
+if __name__ == "__main__":
+    main()

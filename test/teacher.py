@@ -1,0 +1,158 @@
+#!/usr/bin/env python3
+"""Has a teacher follow by-hand.txt in random courses, and checks their gradebook against $PROGRAM's.
+
+The teacher takes a step only if the policy has the words for it, so a policy that leaves one out
+gives a wrong row. The right row is what a plain run gives for the marks that the teacher gave.
+"""
+import random
+import re
+from collections import Counter
+from fractions import Fraction
+from pathlib import Path
+
+import model
+from model import UNGRADED, as_text, nearest, read, rounded_up
+
+EXCUSED, AWAITING, DROPPED, EXTRA = "excused work", "awaiting a grade", "dropped score", "extra credit"
+CORRECTION = "keeps pass or fail"
+seen = Counter()
+
+
+class Student:
+    """The marks that a student was given, and what the platform has for them."""
+
+    def __init__(self, marks):
+        self.marks = marks
+        self.cells = {}        # by the assignment's name, for those that aren't empty
+        self.adjustments = {}  # by label and the assignment's name
+
+    def row(self):
+        """Returns the platform's cells that aren't empty, by heading."""
+        sums = dict.fromkeys([EXCUSED, AWAITING, DROPPED, EXTRA, CORRECTION], Fraction(0))
+        for (label, _), points in self.adjustments.items():
+            sums[label] += points
+        return {**self.cells, **{"Adjustment: " + label: points for label, points in sums.items()}}
+
+
+class Teacher:
+    def __init__(self, folder, categories, assignments, students, total, pass_mark, cap):
+        self.folder, self.categories, self.assignments = folder, categories, assignments
+        self.total, self.pass_mark, self.cap = total, pass_mark, cap
+        self.students = [Student(marks) for marks in students]
+        self.folders = 0
+        self.take_in(self.plain_run())
+
+    def new_folder(self):
+        self.folders += 1
+        return self.folder / str(self.folders)
+
+    def plain_run(self):
+        folder, out = self.new_folder(), self.new_folder()
+        model.write_course(folder, self.categories, self.assignments, [each.marks for each in self.students])
+        model.run(folder, self.total, self.pass_mark, out, *self.cap)
+        return out
+
+    def take_in(self, out):
+        """Imports a run's gradebook.csv, and reads its other files."""
+        self.text = (out / "by-hand.txt").read_text("utf-8")
+        self.worth = {row["assignment"]: int(row["points"]) for row in read(out / "points.csv")}
+        for student, row in zip(self.students, read(out / "gradebook.csv")[1:]):
+            student.cells = {name: Fraction(row[name]) for name in self.worth if row[name]}
+            student.adjustments = {}
+        for row in read(out / "adjustments.csv"):
+            adjustments = self.students[int(row["id"])].adjustments
+            adjustments[row["adjustment"], row["assignment"]] = Fraction(row["points"])
+
+    def policy(self, title):
+        """Returns the words of the policy with this title, on one line, or none if it's absent."""
+        policies = re.split(r"\n\n\d\. ", self.text)
+        return " ".join(next((each for each in policies if each.startswith(title)), "").split())
+
+    def earned(self, student, a):
+        return nearest(student.marks[a] / a.out_of * self.worth[a.name])
+
+    def enter_score(self, student, a, score):
+        was, student.marks[a] = student.marks[a], score
+        student.cells[a.name] = self.earned(student, a)
+        if "enter just those points" in self.policy("Extra credit"):
+            student.cells[a.name] = min(student.cells[a.name], self.worth[a.name])
+            student.adjustments[EXTRA, a.name] = self.earned(student, a) - student.cells[a.name]
+
+        policy = self.policy("Excused work" if was == "EX" else "Work awaiting a grade")
+        if "subtract the placeholder" in policy:
+            student.adjustments.pop((AWAITING, a.name), None)
+        if "If it's graded after all, subtract that credit" in policy:
+            student.adjustments.pop((EXCUSED, a.name), None)
+        self.finish(student, policy)
+
+    def excuse(self, student, a):
+        student.marks[a] = "EX"
+        policy = self.policy("Excused work")
+        if "Take out any score that the work has" in policy:
+            student.cells.pop(a.name, None)
+        if "subtract any placeholder" in policy:
+            student.adjustments.pop((AWAITING, a.name), None)
+        student.adjustments[EXCUSED, a.name] = rounded_up(self.at_average(student)[a])
+        self.finish(student, policy)
+
+    def at_average(self, student):
+        """Returns each assignment's points x the student's average."""
+        averages, _, grade = model.old_standing(self.categories, student.marks)
+        stand_in = self.pass_mark if grade is None else grade
+        return {a: self.worth[a.name] * averages.get(a.category, stand_in) for a in self.assignments}
+
+    def finish(self, student, policy):
+        if "work out the student's other adjustments again" in policy:
+            self.adjust_again(student)
+
+    def adjust_again(self, student):
+        """by-hand.txt leaves the rounding of an adjustment open, so this rounds as the command does."""
+        dropped = model.old_standing(self.categories, student.marks)[1]
+        for a, points in self.at_average(student).items():
+            for label in [EXCUSED, AWAITING]:
+                if (label, a.name) in student.adjustments:
+                    student.adjustments[label, a.name] = rounded_up(points)
+            student.adjustments[DROPPED, a.name] = nearest(points) - self.earned(student, a) if a in dropped else 0
+            if a.name not in student.cells:
+                student.adjustments.pop((EXTRA, a.name), None)
+
+    def check(self):
+        for student, right in zip(self.students, read(self.plain_run() / "gradebook.csv")[1:]):
+            row = student.row()
+            for heading in list(right)[2:-1]:
+                assert row.get(heading) == (Fraction(right[heading]) if right[heading] else None), \
+                    f"student {right['id']} has {as_text(row.get(heading))} under {heading}, and not {right[heading]!r}"
+
+
+def change_a_mark(rng, teacher, student):
+    a = rng.choice(teacher.assignments)
+    was = UNGRADED.get(student.marks[a], "a score")
+    if was != EXCUSED and rng.random() < 0.3:
+        teacher.excuse(student, a)
+        seen["excused", was] += 1
+    elif was != "a score":
+        close = a.out_of * (teacher.pass_mark + Fraction(rng.choice([-2, -1, 0, 0, 1, 2, 3]), 5))
+        teacher.enter_score(student, a, max(Fraction(0), round(close, rng.choice([0, 0, 1, 4]))))
+        seen["graded", was] += 1
+
+
+def check_term(seed):
+    rng = random.Random(seed)
+    pass_mark = rng.choice(model.PASS_MARKS) / 100
+    course = model.draw_course(rng, rng.randint(1, 3), 5, 15, pass_mark)
+    total, cap = rng.choice([20, 37, 100, 1000]), rng.choice([[], model.CAP])
+    print("seed", seed)
+
+    folder = Path(f"course-{seed}")
+    folder.mkdir()
+    teacher = Teacher(folder, *course, total, pass_mark, cap)
+    for _ in range(4):
+        for student in teacher.students:
+            change_a_mark(rng, teacher, student)
+        teacher.check()
+
+
+for seed in range(60):
+    check_term(seed)
+for case in [("excused", AWAITING), ("excused", "a score"), ("graded", AWAITING), ("graded", EXCUSED)]:
+    assert seen[case] >= 20, (case, seen)
