@@ -102,8 +102,12 @@ fn awaiting(conversion: Conversion) -> Text? {
 fn excused() -> Text? {
   """
     Excused work, and students who join late
-    Leave the score empty, and add the assignment's points x the student's average
-    to "Adjustment: excused work". Work it out again whenever that average changes.
+    Take out any score that the work has, leaving its cell empty, and subtract any
+    placeholder from "Adjustment: awaiting a grade", or the work will count twice.
+    Add the assignment's points x the student's average to "Adjustment: excused
+    work", and work that out again whenever the average changes. If it's graded
+    after all, subtract that credit. After either change, work out the student's
+    other adjustments again.
     Write EX in that cell for the next --update, or it won't be recorded as excused.
     Today's credits are in adjustments.csv.
     """
