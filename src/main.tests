@@ -793,8 +793,8 @@ test "an update matches names with or without their apostrophes, and records the
 }
 
 // Returns each line of a refusal, without its advice.
-fn refusal_of_update() -> List<Text> {
-  ran = run_command(updating)
+fn refusal_of_update(command: Str = updating) -> List<Text> {
+  ran = run_command(command)
   expect ran.exit_code == 1 and ran.stdout == ""
   expect read_file("new/gradebook.csv") is none and read_file("new/scores.csv") is none
   ran.stderr.lines().map(line => copy line.cut(';').0)
@@ -1226,5 +1226,75 @@ test "work that's excused by an update loses its placeholder" with scenarios {
 
       """
     expect lines_of("gradebook.csv")[2] == "001,Amal,25.00,,25.00,0.00,0.00,0.00"
+  })
+}
+
+const capped_update = "old --total 40 --pass 60 --cap-scores --update e.csv --out new"
+
+const extra_credit_top = "id,name,Q1,Q2,Adjustment: extra credit\n,Points possible,20,20,0\n"
+
+// The platform passes Amal with 26. Without her extra credit, she would fail with 22.
+test "an update is refused if extra credit is only in its column" with scenarios {
+  with_quizzes([10, 10], 0, "s101,Amal,,1\n", () => {
+    write_file("e.csv", extra_credit_top + "s101,Amal,20,2.00,4\n")
+    expect run_command(capped_update) == CommandResult {
+      exit_code: 1,
+      stderr: `to-points: e.csv, row 3: student s101 has "4" under "Adjustment: extra credit", `
+        + "but the scores give 0.00; put a score's whole points in its own cell, "
+        + "or to lower one to full marks, change it in scores.csv\n",
+    }
+
+    expect read_file("new/gradebook.csv") is none and read_file("new/scores.csv") is none
+  })
+}
+
+test "an update is refused if extra credit was raised or lowered only in its column"
+    with scenarios {
+  with_quizzes([10, 10], 0, "s101,Amal,12,1\ns102,Omar,12,1\n", () => {
+    write_file("e.csv", extra_credit_top + "s101,Amal,20.00,2.00,5\ns102,Omar,20.00,2.00,0\n")
+    expect refusal_of_update(capped_update) == [
+      `to-points: e.csv, row 3: student s101 has "5" under "Adjustment: extra credit", `
+        + "but the scores give 4.00",
+      `to-points: e.csv, row 4: student s102 has "0" under "Adjustment: extra credit", `
+        + "but the scores give 4.00",
+    ]
+  })
+}
+
+test "extra credit may be left empty, or be what it was before the update or is after it"
+    with scenarios {
+  with_quizzes([10, 10], 0, "001,Amal,,1\n002,Omar,12,8\n003,Rana,11,5\n004,Hiba,,5\n", () => {
+    rows = """
+      001,Amal,24,2.00,4
+      002,Omar,18,16.00,4.00
+      003,Rana,20.00,10.00,
+      004,Hiba,21,10.00,0.00
+      """
+
+    write_file("e.csv", extra_credit_top + rows)
+    expect printed_by(capped_update) == """
+      Updated 4 students, with 2 new scores.
+
+      These marks changed.
+
+          id   was  now  assignment
+          002  12   9    Q1
+
+      These standings changed.
+
+          id   was          now          name
+          001  fail 10.00%  pass 65.00%  Amal
+          004  fail 50.00%  pass 77.50%  Hiba
+
+      Check: these scores are above full marks, and were kept as extra credit.
+
+          id   score       assignment
+          001  12 of 10    Q1
+          003  11 of 10    Q1
+          004  10.5 of 10  Q1
+
+      Saved in new. Teachers should read by-hand.txt there.
+
+      """
   })
 }
