@@ -1298,3 +1298,75 @@ test "extra credit may be left empty, or be what it was before the update or is 
       """
   })
 }
+
+// A student's mark for Q1 in scores.csv. The platform has a row for a new student too.
+table Recording | mark: Str? {
+  new_student   | none
+  pending       | ""
+  nine          | "9"
+  eleven        | "11"
+  twelve        | "12"
+}
+
+table QuizCell | cell: Str {
+  under        | "18"
+  full         | "20"
+  two_over     | "22"
+  four_over    | "24"
+  excused      | "EX"
+}
+
+// What's in the extra credit column, and how gradebook.csv would write that amount.
+table CreditCell | cell: Str | amount: Str? {
+  empty          | ""        | none
+  zero           | "0"       | "0.00"
+  two            | "2.00"    | "2.00"
+  four           | "٤"       | "4.00"
+  near_four      | "4.001"   | none
+  negative       | "-2"      | "-2.00"
+  word           | "EX"      | none
+}
+
+fn extra_credit_in(folder: Str, id: Str) -> Text? {
+  rows = csv.rows(read_file("{folder}/gradebook.csv") else panic("{folder} wasn't written"), ',')
+  column = rows[0].find("Adjustment: extra credit") else panic("{folder} wasn't capped")
+  (try rows.first_where(row => row[0] == id))[column]
+}
+
+// The platform's rows are in the opposite order to those of scores.csv.
+test "extra credit that was changed in its column is kept, or else its student is named" (
+  students: List<(Recording, QuizCell, CreditCell)>,
+) with scenarios {
+  var recorded = "", with_column: Text = extra_credit_top
+  var without_column = "id,name,Q1,Q2\n,Points possible,20,20\n"
+  for index, (recording, quiz, credit) in students {
+    if recording.mark is some(mark) { recorded = "s{index},Amal,{mark},1\n{recorded}" }
+    with_column.add("s{index},Amal,{quiz.cell},2,{credit.cell}\n")
+    without_column.add("s{index},Amal,{quiz.cell},2\n")
+  }
+
+  with_quizzes([10, 10], 0, recorded, () => {
+    write_file("e.csv", with_column)
+    write_file("bare.csv", without_column)
+    _ = printed_by("old --total 40 --pass 60 --cap-scores --out before")
+    _ = printed_by("old --total 40 --pass 60 --cap-scores --update bare.csv --out after")
+
+    var lost = List<Text>()
+    for index, (_, _, credit) in students {
+      before = extra_credit_in("before", "s{index}") else "0.00"
+      after = extra_credit_in("after", "s{index}") else panic("every row is a student")
+      if credit is :empty or credit.amount == before or credit.amount == after { continue }
+      lost.push(
+        "to-points: e.csv, row {index + 3}: student s{index} has \"{credit.cell}\" "
+          + "under \"Adjustment: extra credit\", but the scores give {after}"
+      )
+    }
+
+    if lost.is_empty() {
+      _ = printed_by(capped_update)
+      expect read_file("new/scores.csv") == read_file("after/scores.csv")
+    } else {
+      expect refusal_of_update(capped_update) == lost
+    }
+  })
+}
