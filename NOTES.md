@@ -27,6 +27,7 @@
 14. `--cap-scores` changes nobody's total, and no other adjustment.
 15. A new whole mark, entered as by-hand.txt says, is recorded exactly, if its assignment is out of at
     most 100 times its points.
+16. Extra credit that a teacher changed in its column is kept, or the update is refused.
 
 ## Other rules
 - The current gradebook grades a category as the points scored out of the points possible, after
@@ -81,7 +82,9 @@
 - A cell that's neither a number nor one of the four words is unclear too.
 - A number that would become a score above 1,000,000 becomes 1,000,000, if that earns the same number.
 - An update stops at the first of these that has a mistake: the columns, the "Points possible" row, the
-  ids, and then the students who have no row together with the unclear cells.
+  ids, the students who have no row together with the unclear cells, and then the extra credit column.
+- Students whose extra credit is refused are listed in the order of the update's file. A cell there that
+  isn't a number is refused too.
 - A new student's scores count as new scores, and none of their marks is listed as changed.
 - An update's scores.csv has gradebook.csv's order, with 0 for `missing`, EX for excused work, and an
   empty cell for work awaiting a grade.

@@ -68,7 +68,12 @@ If the platform rejects a score above its assignment's points, add `--cap-scores
 the other adjustments stay the same. The earned points and the unadjusted standing come from the capped
 cells, and "why" gains `extra credit would be cut off (-4.00)`.
 
-**Give it to every later update too.** Without it, a file that has the extra credit column is refused.
+**An update checks that column,** though it never changes a mark. A student's cell must be empty, or be
+their extra credit either before the update (0 for a new student) or after it. So write all that a new
+score earns in its own cell, as 24 and not 20. To lower a score to exactly full marks, change it in
+scores.csv.
+
+**Give `--cap-scores` to every later update too.** Without it, a file that has the extra credit column is refused.
 If that column was removed, each capped cell is taken for a score that was lowered to full marks.
 
 ## Updating the adjustments
@@ -84,8 +89,8 @@ spreadsheet may run a name in them that looks like a formula. Any `result` is ch
 recorded marks, and isn't carried forward.
 
 Columns and students may come in any order, and with or without a `'` that gradebook.csv added. The
-adjustment columns are ignored, and may be absent. Recorded names stay. An unknown id is a new student,
-who goes at the end, and whose work starts out awaiting a grade.
+adjustment columns may be absent, and all but extra credit are ignored. Recorded names stay. An unknown
+id is a new student, who goes at the end, and whose work starts out awaiting a grade.
 
 | A cell that has | Does this |
 |-|-|
@@ -101,6 +106,7 @@ It refuses these, names what's at fault, and writes nothing:
 - A recorded student who has no row. A spreadsheet may have turned 001 into 1.
 - An empty cell over a recorded score, a 0 over excused work (write `EX` or `missing`), or a number that
   no allowed score earns, such as 4.125.
+- With `--cap-scores`, extra credit that the student's scores give neither before the update nor after it.
 
 **A mark can't always be recovered from its points.** Enter them to the nearest hundredth, with a half
 going up. A new whole mark is then recorded exactly, if its assignment is out of at most 100 times its
@@ -180,6 +186,7 @@ Only tested:
 - The rest of an update: reading its cells, matching students and columns, putting each mark in its
   place, the other refusals, the summary, and that scores.csv reads back as the same marks. So it's only
   tested that its five files are those of a plain run on its folder.
+- That extra credit which was changed in its column is kept, or the update is refused.
 - That the command uses the pass mark that it read, that it caps just when asked, and the words of each refusal.
 - That a line is printed for each student whom the check on listed results picks out.
 - Reading the files, and that a conversion finishes and isn't refused for a `result` that agrees.

@@ -138,9 +138,11 @@ fn extra_credit(conversion: Conversion) -> Text? {
     add the rest to "Adjustment: extra credit". Use the whole score for averages, and
     for the points that a dropped score earned. Today's cuts are in adjustments.csv.
     Give --cap-scores to every update. It keeps the extra credit in scores.csv while
-    the cell has its full points, but it ignores this column. So for new or changed
-    extra credit, write all that the score earns in its cell in FILE, such as 24 on a
-    20-point quiz. To lower a score to exactly full marks, change it in scores.csv.
+    the cell has its full points. For new or changed extra credit, write all that the
+    score earns in its cell in FILE, such as 24 on a 20-point quiz. To lower a score
+    to exactly full marks, change it in scores.csv. This column never changes a score,
+    but the update checks it. It refuses FILE unless each student's cell is empty, or
+    is their extra credit either before the update or after it.
     """
 }
 

@@ -65,6 +65,7 @@ test "a teacher is told about the extra credit column, and to keep the cap, only
   text = policies_for(1, marks, caps_scores: true)
   expect titles(text)[4..] == ["5. Dropped scores", "6. Extra credit"]
   expect text.contains(`add the rest to "Adjustment: extra credit"`)
+  expect text.contains("the update checks it. It refuses FILE unless")
   expect text.contains("--pass 60.00% --cap-scores --update FILE --out NEW")
 
   uncapped = policies_for(1, marks)

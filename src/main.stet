@@ -9,6 +9,7 @@ import system
 import ./by_hand
 import ./conversion { Conversion, DifferingResult, ResultsDiffer }
 import ./course { Course }
+import ./extra_credit
 import ./pass_option
 import ./plan { Total, TotalTooSmall }
 import ./platform
@@ -18,7 +19,7 @@ import ./standing
 import ./summary
 import ./tables
 import ./transcript { PassMark }
-import ./update
+import ./update { Updated }
 import ./update_summary
 
 // Moves a weighted gradebook into points, without changing anyone's pass or fail.
@@ -68,7 +69,7 @@ fn work_out(options: Options, pass_mark: PassMark) -> Results {
 }
 
 fn updated(recorded: Recorded, was: Conversion, file: cli.File) -> Results {
-  students = update.apply(
+  Updated { students, credit_cells } = update.apply(
     recorded.course.students,
     platform.read(sheet.read(file.text(), io.read(file.path()), "id"), was.plan, was.caps_scores),
   )
@@ -79,6 +80,8 @@ fn updated(recorded: Recorded, was: Conversion, file: cli.File) -> Results {
     was.pass_mark,
     was.caps_scores,
   )
+  extra_credit.check(file.text(), credit_cells, was, now)
+
   next_gradebook: List<(Text, List<u8>)> = [
     ("categories.csv", recorded.categories_file),
     ("assignments.csv", recorded.assignments_file),

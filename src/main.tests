@@ -1070,7 +1070,7 @@ test "the cap has its column even if nobody has extra credit" with scenarios {
   })
 }
 
-test "an update ignores the extra credit column only with the cap" with scenarios {
+test "an update takes the extra credit column only with the cap, and checks it" with scenarios {
   with_two_quizzes("001,Amal,10,9,\n002,Omar,5,5,\n", () => {
     platform_file = """
       id,name,Q1,Q2,Exam,Adjustment: excused work,Adjustment: awaiting a grade,Adjustment: dropped score,Adjustment: extra credit,Adjustment: keeps pass or fail
@@ -1082,6 +1082,12 @@ test "an update ignores the extra credit column only with the cap" with scenario
     write_file("e.csv", platform_file)
     expect refusal_of_update()
       == [`to-points: e.csv: "Adjustment: extra credit" isn't a listed assignment`]
+    expect refusal_of_update("{updating} --cap-scores") == [
+      `to-points: e.csv, row 4: student 002 has "5.00" under "Adjustment: extra credit", `
+        + "but the scores give 0.00",
+    ]
+
+    write_file("e.csv", platform_file.replace("5.00", "0.00"))
     expect printed_by("old --total 100 --pass 60 --cap-scores --update e.csv --out w1") == """
       Updated 2 students, with 2 new scores.
 
@@ -1368,5 +1374,14 @@ test "extra credit that was changed in its column is kept, or else its student i
     } else {
       expect refusal_of_update(capped_update) == lost
     }
+  })
+}
+
+test "the extra credit column is checked last" with scenarios {
+  with_quizzes([10, 10], 0, "001,Amal,,1\n002,Omar,5,5\n", () => {
+    write_file("e.csv", extra_credit_top + "001,Amal,20,2,4\n002,Omar,,10,0\n")
+    expect refusal_of_update(capped_update) == [
+      `to-points: e.csv, row 4: student 002, under "Q1": the cell is empty, but a score is recorded`,
+    ]
   })
 }

@@ -5,7 +5,7 @@ import ./lines { Points }
 import ./names { Names }
 import ./plan { Plan, Worth }
 import ./sheet { Problem, Row, Sheet }
-import ./tables { possible_label }
+import ./tables { extra_heading, possible_label }
 
 // `index` is where this assignment's cell is in each row.
 pub data Column { index: Size, assignment: Assignment, worth: Worth }
@@ -15,12 +15,14 @@ pub data Gradebook {
   students: Sheet,
   id_column: Size,
   name_column: Size,
+  extra_column: Size?,
   columns: List<Column>,
   caps_scores: Bool,
 }
 
 pub fn read(take file: Sheet, plan: Plan, caps_scores: Bool) -> Gradebook {
   (id_column, name_column) = (file.column("id"), file.column("name"))
+  extra_column = file.find_column(extra_heading)
   columns = find_columns(file, plan, caps_scores)
 
   possible = remove_possible_row(edit file, id_column, name_column)
@@ -30,7 +32,7 @@ pub fn read(take file: Sheet, plan: Plan, caps_scores: Bool) -> Gradebook {
   }
 
   sheet.refuse_any(columns.filter_map(column => differing_points(file, possible, column)))
-  Gradebook { students: file, id_column, name_column, columns, caps_scores }
+  Gradebook { students: file, id_column, name_column, extra_column, columns, caps_scores }
 }
 
 fn find_columns(file: Sheet, plan: Plan, caps_scores: Bool) -> List<Column> {

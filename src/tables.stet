@@ -11,12 +11,15 @@ const extra_label = "extra credit"
 const correction_label = "keeps pass or fail"
 
 pub const possible_label = "Points possible"
+pub const extra_heading: Text = heading_for(extra_label)
+
+fn heading_for(label: Str) -> Text { "{adjustment_prefix} {label}" }
 
 pub fn adjustment_headings(caps_scores: Bool) -> List<Text> {
   var labels = Kind.all.map(kind => kind.label)
   if caps_scores { labels.push(extra_label) }
   labels.push(correction_label)
-  labels.map(label => "{adjustment_prefix} {label}")
+  labels.map(heading_for)
 }
 
 // The byte-order mark makes Excel read Arabic names correctly.

@@ -1,26 +1,34 @@
 // Brings the recorded marks up to date from the platform's gradebook.
 import ./course { Student }
 import ./entry { Unclear }
+import ./extra_credit { CreditCell }
 import ./names { Names }
 import ./platform { Column, Gradebook }
 import ./sheet { Problem, Row, Sheet }
 
-// Returns the recorded students in their order, and then the new ones. A listed result was for the
-// old marks, so nobody keeps theirs.
-pub fn apply(recorded: [Student], gradebook: Gradebook) -> List<Student> {
+// `students` has the recorded ones in their order, and then the new ones. `credit_cells` is the
+// file's extra credit column, which can only be checked once their marks are converted.
+pub data Updated { students: List<Student>, credit_cells: List<CreditCell> }
+
+// A listed result was for the old marks, so nobody keeps theirs.
+pub fn apply(recorded: [Student], gradebook: Gradebook) -> Updated {
   file = gradebook.students
   owners = owners_of_rows(file, recorded)
 
   var problems = lacking_students(file, recorded, owners)
   var students = recorded.map(student => Student { ..student, is_listed_as_passing: none })
+  var credit_cells = List<CreditCell>()
   for at, row in file.rows {
     index = owners[at] else students.size
     if owners[at] is none { students.push(new_student(gradebook, row)) }
     problems += enter_row(edit students[index], gradebook, row)
+    if gradebook.extra_column is some(column) {
+      credit_cells.push(CreditCell { student: index, row: row.number, text: row.cells[column] })
+    }
   }
 
   sheet.refuse_any(problems)
-  students
+  Updated { students, credit_cells }
 }
 
 // Returns the index of each row's recorded student, or none for a new one.

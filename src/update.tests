@@ -11,7 +11,7 @@ fn updated(recorded: [Student], rows: Str) -> List<Student> {
   apply(
     recorded,
     platform.read(file, plan.make(categories_of([(100, 0, [10, 10])]), 10), caps_scores: false),
-  )
+  ).students
 }
 
 fn problems_with(recorded: [Student], rows: Str) -> List<Text> {
