@@ -1,12 +1,10 @@
 # Notes
 
 ## Open questions
-1. **With `--cap-scores`, how should a teacher lower 12 of 10 to exactly full marks?** The cell already
-   shows the full points, so an update can't tell that from an untouched one, and rule 11 keeps the 12.
-   For now they change the score in scores.csv too, as by-hand.txt says.
-2. **Should `--update` without `--cap-scores` accept "Adjustment: extra credit"?** It's refused as an
-   unknown column, since nothing is to change without the option. To ignore it would take each capped
-   cell for a lowered score, and lose the extra credit.
+1. **Should an update also refuse an extra credit cell that's empty, or as it was, when the amount after
+   differs?** The ticket accepts both, so two slips still get past rule 16. A teacher who lowers 12 of
+   10 to full marks by emptying that cell leaves the 12 recorded. And if a 12 is lowered to 9 while a
+   new 12 is entered as just its full points, the column is unchanged, and the new one is recorded as 10.
 
 ## Rules that must always hold
 1. Nobody who is passing fails because of the move, and nobody who is failing passes.
@@ -76,7 +74,7 @@
 - The "Points possible" row has that name and no id, and can be anywhere. A second one is refused, and
   so is any other row with no id.
 - An update's file needs its name column. A result column is unknown there, and so is any
-  "Adjustment:" column that this run wouldn't write. A column with no heading is ignored if it's empty.
+  "Adjustment:" column that no run would write. A column with no heading is ignored if it's empty.
 - An update with `--cap-scores` also takes a file that was written without it. A number above the
   points is recorded in full, and then cut like any other score.
 - A cell that's neither a number nor one of the four words is unclear too.

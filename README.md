@@ -73,8 +73,9 @@ their extra credit either before the update (0 for a new student) or after it. S
 score earns in its own cell, as 24 and not 20. To lower a score to exactly full marks, change it in
 scores.csv.
 
-**Give `--cap-scores` to every later update too.** Without it, a file that has the extra credit column is refused.
-If that column was removed, each capped cell is taken for a score that was lowered to full marks.
+**Give `--cap-scores` to every later update too.** Without it, a file that has the extra credit column is
+refused, and the message names the option. If that column was removed, each capped cell is taken for a
+score that was lowered to full marks.
 
 ## Updating the adjustments
 Adjustments go stale with each new grade. To work them out again, save the platform's gradebook, shaped

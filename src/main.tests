@@ -1081,7 +1081,7 @@ test "an update takes the extra credit column only with the cap, and checks it" 
 
     write_file("e.csv", platform_file)
     expect refusal_of_update()
-      == [`to-points: e.csv: "Adjustment: extra credit" isn't a listed assignment`]
+      == [`to-points: e.csv: "Adjustment: extra credit" needs --cap-scores`]
     expect refusal_of_update("{updating} --cap-scores") == [
       `to-points: e.csv, row 4: student 002 has "5.00" under "Adjustment: extra credit", `
         + "but the scores give 0.00",
@@ -1383,5 +1383,19 @@ test "the extra credit column is checked last" with scenarios {
     expect refusal_of_update(capped_update) == [
       `to-points: e.csv, row 4: student 002, under "Q1": the cell is empty, but a score is recorded`,
     ]
+  })
+}
+
+test "without the cap, the refusal of the extra credit column names the option" with scenarios {
+  heading = each("Adjustment: extra credit", "ADJUSTMENT: Extra Credit")
+  with_quizzes([10, 10], 0, "001,Amal,12,1\n", () => {
+    write_file(
+      "e.csv",
+      "id,name,Q1,Q2,{heading}\n,Points possible,20,20,0\n001,Amal,20.00,2.00,4.00\n",
+    )
+    expect run_command("old --total 40 --pass 60 --update e.csv --out new") == CommandResult {
+      exit_code: 1,
+      stderr: "to-points: e.csv: \"{heading}\" needs --cap-scores; give that option to every update\n",
+    }
   })
 }

@@ -46,6 +46,9 @@ fn find_columns(file: Sheet, plan: Plan, caps_scores: Bool) -> List<Column> {
     if other_columns.has(index) { continue }
     match names.matching(heading) {
       [] if heading.is_empty() => file.check_unnamed_column(index)
+      [] if file.find_column(extra_heading) == index => problems.push(
+        file.problem("\"{heading}\" needs --cap-scores; give that option to every update")
+      )
       [] => problems.push(file.problem("\"{heading}\" isn't a listed assignment"))
       [at] if found.has(at) => fail file.problem("two columns are named \"{assignments[at].name}\"")
       [at] => found[at] = index
