@@ -91,3 +91,21 @@ test "a teacher who excuses work is told to take out what it had, and to work ou
   expect excusing.contains(`subtract any placeholder from "Adjustment: awaiting a grade"`)
   expect excusing.contains("work out the student's other adjustments again")
 }
+
+// Neither student has a correction today. At --total 100, a new 8 would take the first to 59.60
+// points and a grade of 60%, and a new 0.9 would take the second to 60.07 and 59.66%.
+test "the grade decides for every student, even if nobody has a correction today" {
+  student = each(
+    student_with([:score(2), :score(8), :awaiting]),
+    student_with([:score(10), :score(7), :awaiting]),
+  )
+
+  course = Course { categories: categories_of([(100, 0, [10, 10, 10])]), students: [student] }
+  text = policies(conversion.convert(course, 100, 60, caps_scores: false))
+  expect not text.contains("Students at the pass mark")
+
+  passing = policy(text, "Passing")
+  expect passing.contains("For every student, the grade decides, and it passes at 60.00% or more")
+  expect passing.contains(`set "Adjustment: keeps pass or fail" to 0`)
+  expect passing.contains("takes the total to 60.00 for a pass, or 59.99 for a fail")
+}
