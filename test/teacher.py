@@ -78,7 +78,8 @@ class Teacher:
             student.cells[a.name] = min(student.cells[a.name], self.worth[a.name])
             student.adjustments[EXTRA, a.name] = self.earned(student, a) - student.cells[a.name]
 
-        policy = self.policy("Excused work" if was == "EX" else "Work awaiting a grade")
+        titles = {EXCUSED: "Excused work", AWAITING: "Work awaiting a grade", None: "Passing"}
+        policy = self.policy(titles[UNGRADED.get(was)])
         if "subtract the placeholder" in policy:
             student.adjustments.pop((AWAITING, a.name), None)
         if "If it's graded after all, subtract that credit" in policy:
@@ -104,6 +105,8 @@ class Teacher:
     def finish(self, student, policy):
         if "work out the student's other adjustments again" in policy:
             self.adjust_again(student)
+        if "For every student, the grade decides" in self.policy("Passing"):
+            self.correct(student)
 
     def adjust_again(self, student):
         """by-hand.txt leaves the rounding of an adjustment open, so this rounds as the command does."""
@@ -116,10 +119,22 @@ class Teacher:
             if a.name not in student.cells:
                 student.adjustments.pop((EXTRA, a.name), None)
 
+    def correct(self, student):
+        policy = self.policy("Passing")
+        pass_mark = Fraction(re.search(r"it passes at (\S+)% or more", policy)[1]) / 100
+        line = Fraction(re.search(r"passes with at least (\S+)", policy)[1])
+        for_pass, for_fail = map(Fraction, re.search(r"to (\S+) for a pass, or (\S+) for a fail", policy).groups())
+
+        student.adjustments[CORRECTION, ""] = 0
+        total, grade = sum(student.row().values()), model.old_standing(self.categories, student.marks)[2]
+        if grade is not None and (total >= line) != (grade >= pass_mark):
+            student.adjustments[CORRECTION, ""] = (for_pass if grade >= pass_mark else for_fail) - total
+            seen["corrected", grade >= pass_mark] += 1
+
     def check(self):
         for student, right in zip(self.students, read(self.plain_run() / "gradebook.csv")[1:]):
             row = student.row()
-            for heading in list(right)[2:-1]:
+            for heading in list(right)[2:]:
                 assert row.get(heading) == (Fraction(right[heading]) if right[heading] else None), \
                     f"student {right['id']} has {as_text(row.get(heading))} under {heading}, and not {right[heading]!r}"
 
@@ -130,7 +145,7 @@ def change_a_mark(rng, teacher, student):
     if was != EXCUSED and rng.random() < 0.3:
         teacher.excuse(student, a)
         seen["excused", was] += 1
-    elif was != "a score":
+    else:
         close = a.out_of * (teacher.pass_mark + Fraction(rng.choice([-2, -1, 0, 0, 1, 2, 3]), 5))
         teacher.enter_score(student, a, max(Fraction(0), round(close, rng.choice([0, 0, 1, 4]))))
         seen["graded", was] += 1
@@ -154,5 +169,6 @@ def check_term(seed):
 
 for seed in range(60):
     check_term(seed)
-for case in [("excused", AWAITING), ("excused", "a score"), ("graded", AWAITING), ("graded", EXCUSED)]:
+for case in [("excused", AWAITING), ("excused", "a score"), ("graded", AWAITING), ("graded", EXCUSED),
+             ("graded", "a score"), ("corrected", True), ("corrected", False)]:
     assert seen[case] >= 20, (case, seen)
