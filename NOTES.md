@@ -26,6 +26,7 @@
 15. A new whole mark, entered as by-hand.txt says, is recorded exactly, if its assignment is out of at
     most 100 times its points.
 16. Extra credit that a teacher changed in its column is kept, or the update is refused.
+17. Following by-hand.txt gives the same pass or fail as the command.
 
 ## Other rules
 - The current gradebook grades a category as the points scored out of the points possible, after

@@ -46,18 +46,25 @@ fn introduction(conversion: Conversion) -> Text {
 
     Below, a student's "average" in a category is the sum of their scores as they
     were marked, divided by the sum of what those were out of, on graded work that
-    isn't dropped. Use the scores in scores.csv, since the platform's points can
-    give another answer. Their "grade" is the weighted mean of the averages that
-    they have, and stands in for any that they don't. If they have no grade either,
-    use the pass mark, {conversion.pass_mark}%, but don't record that as a pass.
+    isn't dropped. Use the scores in scores.csv and any that you've given since, as
+    the platform's points can give another answer. Their "grade" is the weighted
+    mean of the averages that they have, and stands in for any that they don't. If
+    they have no grade either, use the pass mark, {conversion.pass_mark}%, but don't record that
+    as a pass.
     """
 }
 
 fn passing(conversion: Conversion) -> Text? {
+  line = conversion.pass_line()
   """
     Passing
-    A student passes with at least {conversion.pass_line()} of {conversion.plan.total} points, adjustments included.
-    Don't round a total up.
+    A student passes with at least {line} of {conversion.plan.total} points, adjustments included.
+    Don't round a total or a grade up. The points can give the wrong result, though.
+    For every student, the grade decides, and it passes at {conversion.pass_mark}% or more. So after
+    any score is entered, changed or excused, work out the student's other adjustments
+    again, and set "Adjustment: keeps pass or fail" to 0. Then, if their total and
+    their grade give different results, enter there what takes the total
+    to {line} for a pass, or {line - 0.01} for a fail.
     """
 }
 
@@ -121,9 +128,9 @@ fn drops(conversion: Conversion) -> Text? {
   """
     Dropped scores
     After each new grade in these categories, find the student's lowest percentages,
-    and always keep at least one score. In a tie, drop the larger assignment. Leave
-    the scores as they are. For each one that's dropped, "Adjustment: dropped score"
-    gets its points x the student's average, less the points that it earned.
+    and always keep at least one score. In a tie, drop the one that was out of more.
+    Leave the scores as they are. For each one that's dropped, "Adjustment: dropped
+    score" gets its points x the student's average, less the points that it earned.
 
     {listing(["drop", "category"], [:right], rows)}
     """
@@ -150,16 +157,13 @@ fn corrections(conversion: Conversion) -> Text? {
   corrected = conversion.transcripts.filter(each => each.correction != 0)
   if corrected.is_empty() { return none }
 
-  line = conversion.pass_line()
   rows: List<List<Text>> =
     corrected.map(each => [each.student.id, standing.signed(each.correction), each.student.name])
   """
     Students at the pass mark
     The new point values would have changed these students' pass or fail, so
     "Adjustment: keeps pass or fail" takes them just back across the pass mark.
-    Whenever their scores change, set it to 0. Then, if their total and their grade
-    give different results, the grade decides: enter what takes the total
-    to {line} for a pass, or {line - 0.01} for a fail.
+    Set it again as policy 1 says, as you would for any other student.
 
     {listing(["id", "points", "name"], [:left, :right], rows)}
     """

@@ -290,10 +290,9 @@ def check_teacher_can_grade(policies, categories, total, pass_mark):
 
     words = " ".join(policies.split())
     assert Fraction(re.search(r"use the pass mark, (\S+)%", words)[1]) == 100 * pass_mark
-    if "Students at the pass mark" in words:
-        targets = re.search(r"to (\S+) for a pass, or (\S+) for a fail", words).groups()
-        line = rounded_up(pass_mark * total)
-        assert [Fraction(target) for target in targets] == [line, line - Fraction(1, 100)]
+    targets = re.search(r"to (\S+) for a pass, or (\S+) for a fail", words).groups()
+    line = rounded_up(pass_mark * total)
+    assert [Fraction(target) for target in targets] == [line, line - Fraction(1, 100)]
 
 
 def run(folder, total, pass_mark, out, *more):

@@ -167,7 +167,7 @@ def check_term(seed):
         teacher.check()
 
 
-for seed in range(60):
+for seed in range(150):
     check_term(seed)
 for case in [("excused", AWAITING), ("excused", "a score"), ("graded", AWAITING), ("graded", EXCUSED),
              ("graded", "a score"), ("corrected", True), ("corrected", False)]:
