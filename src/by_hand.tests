@@ -81,7 +81,9 @@ test "a teacher is told how to enter a score so that an update records it exactl
 // Returns the policy that has this title, on one line.
 fn policy(text: Str, title: Str) -> Text {
   rest = text.cut_text(". {title}").1 else panic("there's no policy named {title}")
-  rest.cut_text("\n\n").0.words().list().join(" ")
+  lines = rest.lines()
+  end = lines.find_where(line => line.get(1) == '.') else lines.size
+  lines[..end].join(" ").words().list().join(" ")
 }
 
 // If she kept the placeholder beside its credit, Amal would pass with 5 of 10.
@@ -108,4 +110,16 @@ test "the grade decides for every student, even if nobody has a correction today
   expect passing.contains("For every student, the grade decides, and it passes at 60.00% or more")
   expect passing.contains(`set "Adjustment: keeps pass or fail" to 0`)
   expect passing.contains("takes the total to 60.00 for a pass, or 59.99 for a fail")
+}
+
+// Moving points by hand would leave the old cells as they were, out of fewer points.
+test "a teacher is told to have the command add or remove an assignment" {
+  (caps_scores, cap) = each((false, ""), (true, " --cap-scores"))
+  weighting = policy(policies_for(0, [:score(5), :score(5), :awaiting], caps_scores), "Weights")
+  expect weighting.contains("To add or remove an assignment, update first")
+  expect weighting.contains("change assignments.csv and scores.csv in that update's folder, NEW")
+  expect weighting.contains("to-points NEW --total 10 --pass 60.00%{cap} --out NEWER")
+  expect weighting.contains("Import NEWER/gradebook.csv")
+  expect weighting.contains("Give that same folder, NEW, to the next update")
+  expect not weighting.contains("within its category")
 }

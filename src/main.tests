@@ -1399,3 +1399,17 @@ test "without the cap, the refusal of the extra credit column names the option" 
     }
   })
 }
+
+test "an assignment that's added as by-hand.txt says leaves the old scores as they were"
+    with scenarios {
+  with_quizzes([10, 10], 0, "001,Amal,5,5\n", () => {
+    write_file("e.csv", "id,name,Q1,Q2\n,Points possible,50,50\n001,Amal,25.00,25.00\n")
+    _ = printed_by("old --total 100 --pass 60 --update e.csv --out w1")
+    write_file("w1/assignments.csv", "{read_file("w1/assignments.csv") else ""}Q3,Quizzes,10\n")
+    write_file("w1/scores.csv", "id,name,Q1,Q2,Q3\n001,Amal,5,5,\n")
+    _ = printed_by("w1 --total 100 --pass 60 --out w2")
+    _ = printed_by("w1 --total 100 --pass 60 --update w2/gradebook.csv --out new")
+    expect lines_of("scores.csv")[1] == "001,Amal,5,5,"
+    expect lines_of("standings.csv")[1].starts_with("001,Amal,50.00,fail,33.50,fail,50.00,fail,")
+  })
+}
