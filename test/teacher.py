@@ -4,8 +4,10 @@
 The teacher takes a step only if the policy has the words for it, so a policy that leaves one out
 gives a wrong row. The right row is what a plain run gives for the marks that the teacher gave.
 """
+import os
 import random
 import re
+import subprocess
 from collections import Counter
 from fractions import Fraction
 from pathlib import Path
@@ -23,8 +25,9 @@ class Student:
 
     def __init__(self, marks):
         self.marks = marks
-        self.cells = {}        # by the assignment's name, for those that aren't empty
-        self.adjustments = {}  # by label and the assignment's name
+        self.recorded = dict(marks)  # what scores.csv has
+        self.cells = {}              # by the assignment's name, for those that aren't empty
+        self.adjustments = {}        # by label and the assignment's name
 
     def row(self):
         """Returns the platform's cells that aren't empty, by heading."""
@@ -40,11 +43,21 @@ class Teacher:
         self.total, self.pass_mark, self.cap = total, pass_mark, cap
         self.students = [Student(marks) for marks in students]
         self.folders = 0
+        self.gradebook = self.new_folder()
+        self.save_recorded()
         self.take_in(self.plain_run())
 
     def new_folder(self):
         self.folders += 1
         return self.folder / str(self.folders)
+
+    def save_recorded(self):
+        model.write_course(self.gradebook, self.categories, self.assignments, [each.recorded for each in self.students])
+
+    def run_as_told(self, first_word, **paths):
+        """Runs the command in by-hand.txt that has this first word, with paths for its capitals."""
+        command = re.search(f"to-points ({first_word} .*)", self.text)[1]
+        subprocess.check_output([os.environ["PROGRAM"], *(paths.get(word, word) for word in command.split())])
 
     def plain_run(self):
         folder, out = self.new_folder(), self.new_folder()
@@ -68,15 +81,15 @@ class Teacher:
         policies = re.split(r"\n\n\d\. ", self.text)
         return " ".join(next((each for each in policies if each.startswith(title)), "").split())
 
-    def earned(self, student, a):
-        return nearest(student.marks[a] / a.out_of * self.worth[a.name])
+    def earned(self, score, a):
+        return nearest(score / a.out_of * self.worth[a.name])
 
     def enter_score(self, student, a, score):
         was, student.marks[a] = student.marks[a], score
-        student.cells[a.name] = self.earned(student, a)
+        student.cells[a.name] = self.earned(score, a)
         if "enter just those points" in self.policy("Extra credit"):
             student.cells[a.name] = min(student.cells[a.name], self.worth[a.name])
-            student.adjustments[EXTRA, a.name] = self.earned(student, a) - student.cells[a.name]
+            student.adjustments[EXTRA, a.name] = self.earned(score, a) - student.cells[a.name]
 
         titles = {EXCUSED: "Excused work", AWAITING: "Work awaiting a grade", None: "Passing"}
         policy = self.policy(titles[UNGRADED.get(was)])
@@ -115,7 +128,8 @@ class Teacher:
             for label in [EXCUSED, AWAITING]:
                 if (label, a.name) in student.adjustments:
                     student.adjustments[label, a.name] = rounded_up(points)
-            student.adjustments[DROPPED, a.name] = nearest(points) - self.earned(student, a) if a in dropped else 0
+            top_up = nearest(points) - self.earned(student.marks[a], a) if a in dropped else 0
+            student.adjustments[DROPPED, a.name] = top_up
             if a.name not in student.cells:
                 student.adjustments.pop((EXTRA, a.name), None)
 
@@ -130,6 +144,58 @@ class Teacher:
         if grade is not None and (total >= line) != (grade >= pass_mark):
             student.adjustments[CORRECTION, ""] = (for_pass if grade >= pass_mark else for_fail) - total
             seen["corrected", grade >= pass_mark] += 1
+
+    def goes_in_scores(self, score, recorded, a):
+        """Whether by-hand.txt says to write this new score in scores.csv before an update."""
+        intro = self.policy("POLICIES")
+        old_points = None if recorded in UNGRADED else self.earned(recorded, a)
+        return ("if it isn't a whole number" in intro and score.denominator > 1
+                or "if it earns the same points" in intro and self.earned(score, a) == old_points
+                or "more than 100 times its points" in intro and a.out_of > 100 * self.worth[a.name]
+                or "To lower a score to exactly full marks" in self.policy("Extra credit") and score == a.out_of)
+
+    def exported_row(self, student):
+        row = student.row()
+        for a, mark in student.marks.items():
+            if mark == student.recorded[a] or UNGRADED.get(mark) == AWAITING:
+                continue
+            if mark != "EX" and self.goes_in_scores(mark, student.recorded[a], a):
+                student.recorded[a] = mark
+            if mark in ["EX", 0]:
+                row[a.name] = mark or "missing"
+            elif "write all that the score earns in its cell" in self.policy("Extra credit"):
+                row[a.name] = self.earned(mark, a)
+        return row
+
+    def update(self):
+        file, out = self.gradebook / "platform.csv", self.new_folder()
+        headings = [*self.worth, *["Adjustment: " + EXTRA] * bool(self.cap)]
+        rows = [self.exported_row(student) for student in self.students]
+        model.write(file, [["id", "name", *headings], ["", "Points possible", *(self.worth.get(h, 0) for h in headings)]]
+                    + [[i, "", *(row.get(h, "") for h in headings)] for i, row in enumerate(rows)])
+        self.save_recorded()
+        self.run_as_told("GRADEBOOK", GRADEBOOK=self.gradebook, FILE=file, NEW=out)
+        self.take_in(out)
+
+        self.gradebook = out
+        for student, row in zip(self.students, read(out / "scores.csv")):
+            student.recorded = {a: row[a.name] if row[a.name] in UNGRADED else Fraction(row[a.name]) for a in self.assignments}
+            assert student.recorded == {a: "" if mark == "pending" else mark for a, mark in student.marks.items()}
+
+    def change_assignments(self, assignments):
+        policy = self.policy("Weights")
+        if "update first" in policy:
+            self.update()
+        self.assignments = assignments
+        for student in self.students:
+            student.marks = {a: student.marks.get(a, "") for a in assignments}
+            student.recorded = {a: student.recorded.get(a, "") for a in assignments}
+        if "change assignments.csv and scores.csv" in policy:
+            self.save_recorded()
+        if "Import NEWER/gradebook.csv" in policy:
+            out = self.new_folder()
+            self.run_as_told("NEW", NEW=self.gradebook, NEWER=out)
+            self.take_in(out)
 
     def check(self):
         for student, right in zip(self.students, read(self.plain_run() / "gradebook.csv")[1:]):
@@ -151,6 +217,17 @@ def change_a_mark(rng, teacher, student):
         seen["graded", was] += 1
 
 
+def add_or_remove_an_assignment(rng, teacher, name):
+    a = rng.choice(teacher.assignments)
+    others = [each for each in teacher.assignments if each != a]
+    if any(each.category == a.category for each in others) and rng.random() < 0.5:
+        teacher.change_assignments(others)
+        seen["removed"] += 1
+    else:
+        teacher.change_assignments([*teacher.assignments, model.Assignment(name, a.category, rng.choice(model.OUT_OFS))])
+        seen["added"] += 1
+
+
 def check_term(seed):
     rng = random.Random(seed)
     pass_mark = rng.choice(model.PASS_MARKS) / 100
@@ -161,14 +238,19 @@ def check_term(seed):
     folder = Path(f"course-{seed}")
     folder.mkdir()
     teacher = Teacher(folder, *course, total, pass_mark, cap)
-    for _ in range(4):
+    for week in range(4):
         for student in teacher.students:
             change_a_mark(rng, teacher, student)
         teacher.check()
+        if rng.random() < 0.3:
+            add_or_remove_an_assignment(rng, teacher, f"Week {week}")
+            teacher.check()
+    teacher.update()
+    teacher.check()
 
 
 for seed in range(150):
     check_term(seed)
 for case in [("excused", AWAITING), ("excused", "a score"), ("graded", AWAITING), ("graded", EXCUSED),
-             ("graded", "a score"), ("corrected", True), ("corrected", False)]:
+             ("graded", "a score"), ("corrected", True), ("corrected", False), "added", "removed"]:
     assert seen[case] >= 20, (case, seen)
