@@ -130,6 +130,10 @@ The summary counts the new scores, which are those for work that was awaiting a 
 other change to a recorded student's marks, and the standing of each student who is new or has moved
 between pass, fail and no grade.
 
+To add or remove an assignment, update first. Change assignments.csv and scores.csv in that update's
+folder, run on it without `--update`, and import the new gradebook.csv. Give that same folder to the next
+update.
+
 [NOTES.md](NOTES.md) has how the two systems grade, and the other rules.
 
 ## What's proved, and what's tested

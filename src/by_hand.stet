@@ -21,8 +21,13 @@ pub fn policies(conversion: Conversion) -> Text {
   prose.paragraphs(parts)
 }
 
-fn introduction(conversion: Conversion) -> Text {
+// Every later run on the course needs these again.
+fn options(conversion: Conversion) -> Text {
   cap = if conversion.caps_scores { " --cap-scores" } else { "" }
+  "--total {conversion.plan.total} --pass {conversion.pass_mark}%{cap}"
+}
+
+fn introduction(conversion: Conversion) -> Text {
   """
     POLICIES TO APPLY BY HAND
 
@@ -30,7 +35,7 @@ fn introduction(conversion: Conversion) -> Text {
     scores and won't update themselves. To have them all worked out again, save the
     platform's gradebook as a "CSV UTF-8" FILE, shaped like gradebook.csv, and run:
 
-        to-points GRADEBOOK --total {conversion.plan.total} --pass {conversion.pass_mark}%{cap} --update FILE --out NEW
+        to-points GRADEBOOK {options(conversion)} --update FILE --out NEW
 
     GRADEBOOK is the last update's folder, or the old gradebook's the first time.
     Import NEW/gradebook.csv, and keep NEW for the next update. In FILE, write EX
@@ -75,11 +80,18 @@ fn weights(conversion: Conversion) -> Text? {
     Weights
     The weights now live in the point values, which are in points.csv. Enter a new
     score as score / "was out of" x points, to the nearest hundredth, with a half
-    going up. To add or remove an assignment, move points within its category, so
-    that the category's sum stays the same.
-    For a student's grade, still use the weights themselves:
+    going up. For a student's grade, still use the weights themselves:
 
     {listing(["weight", "category"], [:right], rows)}
+
+    Don't move points by hand, since the scores that are already entered wouldn't
+    follow. To add or remove an assignment, update first. Then change assignments.csv
+    and scores.csv in that update's folder, NEW, and run on it without --update:
+
+        to-points NEW {options(conversion)} --out NEWER
+
+    Import NEWER/gradebook.csv, and use NEWER's points.csv and by-hand.txt from then
+    on. Give that same folder, NEW, to the next update as its GRADEBOOK.
     """
 }
 
