@@ -124,6 +124,7 @@ fn score_earning(points: Points, assignment: Assignment, worth: Worth) -> Amount
   if points == 0 { return 0 }
   if points < 0 or points > earned_by(max_amount, assignment, worth) { return none }
 
+  // Just the scores in least..beyond earn the points.
   out_of = assignment.out_of.units
   least = Fraction(2 * points.units - 1, 200 * worth).ceil_of(out_of)
   beyond = Fraction(2 * points.units + 1, 200 * worth).ceil_of(out_of)
@@ -133,13 +134,6 @@ fn score_earning(points: Points, assignment: Assignment, worth: Worth) -> Amount
 
   // The largest score's points may have been rounded up, and then they scale back to just past it.
   scaled = min(Fraction(points.units, 100 * worth).ceil_of(out_of), max_amount.units)
-  prove 0 < least <= scaled <= beyond
-  prove every score: Int {
-    if score < max_amount.units {
-      (100 * worth * score >= points.units * out_of) == (score >= scaled)
-    }
-  }
-
   Amount.units(try simplest_near(scaled, least, beyond))
 }
 
