@@ -191,7 +191,9 @@ Only tested:
 - The rest of an update: reading its cells, matching students and columns, putting each mark in its
   place, the other refusals, the summary, and that scores.csv reads back as the same marks. So it's only
   tested that its five files are those of a plain run on its folder.
-- That extra credit which was changed in its column is kept, or the update is refused.
+- That extra credit which was changed in its column is kept, or the update is refused. An empty cell
+  there, or one that's as it was before the update, doesn't count as a change.
+- That following by-hand.txt gives the same pass or fail as the command.
 - That the command uses the pass mark that it read, that it caps just when asked, and the words of each refusal.
 - That a line is printed for each student whom the check on listed results picks out.
 - Reading the files, and that a conversion finishes and isn't refused for a `result` that agrees.
@@ -210,6 +212,10 @@ fractions, for 200 random courses with various pass marks and a large one. It ch
 and the summary against those. It also takes over 40 of the courses through three updates each, and
 runs 60 of them and the large one again with `--cap-scores`.
 
+test/teacher.py follows by-hand.txt through 150 more. It enters, changes and excuses scores, adds and
+removes assignments, and runs updates, taking a step only if the policy has the words for it. Every row
+has to come out as the command's does for the same marks.
+
 10,000 students with 200 assignments each take about 2 seconds and 1 GB of memory, or twice that if
 nearly all of the work is awaiting a grade. An update of that size takes up to 3 seconds and 1.5 GB.
-If `--cap-scores` cuts every score, either takes about 5 seconds and 1.5 GB.
+If `--cap-scores` cuts every score, either takes 5 or 6 seconds and 1.5 GB.
