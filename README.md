@@ -71,7 +71,8 @@ cells, and "why" gains `extra credit would be cut off (-4.00)`.
 **An update checks that column,** though it never changes a mark. A student's cell must be empty, or be
 their extra credit either before the update (0 for a new student) or after it. So write all that a new
 score earns in its own cell, as 24 and not 20. To lower a score to exactly full marks, change it in
-scores.csv.
+scores.csv. Two slips get past that check. Emptying the cell to lower 12 of 10 to full marks leaves the 12.
+And if one 12 is lowered to 9 while a new 12 is entered as just its full points, the new one is recorded as 10.
 
 **Give `--cap-scores` to every later update too.** Without it, a file that has the extra credit column is
 refused, and the message names the option. If that column was removed, each capped cell is taken for a
