@@ -1,47 +1,21 @@
-// These tests run the real main on a simulated machine, which has the example in old/.
+// These tests run the real main on a simulated machine.
 import csv
 import server/scenarios {
   CommandResult, check_all_or_nothing, read_file, run_command, start_command, write_file,
 }
 import ./course { Number }
-
-const categories: Str = embed "../example/categories.csv"
-const assignments: Str = embed "../example/assignments.csv"
-const scores: Str = embed "../example/scores.csv"
-
-const usual = "old --total 100 --pass 60 --out new"
-
-fn with_example(scene: fn()) {
-  files: [(Str, [u8])] = [
-    ("old/categories.csv", categories),
-    ("old/assignments.csv", assignments),
-    ("old/scores.csv", scores),
-  ]
-
-  scenarios.run(main, autostart: false, files: files, scene)
+import ./scenes/courses {
+  CourseFiles, course_of, example, quiz_and_exam, quizzes, three_quizzes_and_exam,
+  two_quizzes_and_exam,
 }
-
-// Replaces the example with a quiz out of 10, worth 20%, and an exam out of 100, worth 80%.
-fn with_quiz_and_exam(sheet_of_scores: Str, scene: fn()) {
-  with_example(() => {
-    write_file("old/categories.csv", "category,weight,drop\nQuizzes,20,0\nFinal,80,0\n")
-    write_file("old/assignments.csv", "assignment,category,out of\nQ1,Quizzes,10\nExam,Final,100\n")
-    write_file("old/scores.csv", sheet_of_scores)
-    scene()
-  })
+import ./scenes/machine {
+  damage, expect_saved_or_refused, lines_of, printed_by, refusal_of, rows_of, updating, usual,
+  with_course,
 }
-
-fn rows_of(name: Str) -> List<List<Text>> {
-  text = read_file("new/{name}") else panic("{name} wasn't written")
-  csv.rows(text, ',')
-}
-
-// Returns a table's rows without the quotes that the writer may choose to add.
-fn lines_of(name: Str) -> List<Text> { rows_of(name).map(row => row.join(",")) }
 
 test "the example's gradebook has earned points first, and then each kind of adjustment"
     with scenarios {
-  with_example(() => {
+  with_course(example, () => {
     expect run_command(usual).exit_code == 0
     expect lines_of("gradebook.csv") == [
       "id,name,Quiz 1,Quiz 2,Quiz 3,HTML lab,Python lab,Website,Final app,"
@@ -62,7 +36,7 @@ test "the example's gradebook has earned points first, and then each kind of adj
 }
 
 test "the standings show who would change, and why" with scenarios {
-  with_example(() => {
+  with_course(example, () => {
     expect run_command(usual).exit_code == 0
     expect lines_of("standings.csv")[2..] == [
       "002,Omar Khalil,63.00,pass,57.79,fail,63.04,pass,57.79,5.25,63.04,yes,"
@@ -82,7 +56,7 @@ test "the standings show who would change, and why" with scenarios {
 }
 
 test "each adjustment is listed with its label and its reason" with scenarios {
-  with_example(() => {
+  with_course(example, () => {
     expect run_command(usual).exit_code == 0
     found = lines_of("adjustments.csv")
     expect found.size == 17
@@ -102,7 +76,7 @@ test "each adjustment is listed with its label and its reason" with scenarios {
 }
 
 test "the summary names those whose standing would change" with scenarios {
-  with_example(() => {
+  with_course(example, () => {
     printed = run_command(usual).stdout.lines().map(line => copy line)
     expect printed[..8] == [
       "Moved 7 students to a course of 100 points, of which 60.00 pass.",
@@ -126,17 +100,13 @@ test "the summary names those whose standing would change" with scenarios {
 // Twelve one-point marks make attendance 12% of the course, which moves a total by whole points.
 test "results are kept when attendance outgrows its 5%" with scenarios {
   days = List.filled_by(12, day => "D{day}")
-  with_example(() => {
-    write_file("old/categories.csv", "category,weight,drop\nAttendance,5,\nExams,95,\n")
-    write_file(
-      "old/assignments.csv",
-      "assignment,category,out of\nFinal,Exams,100\n"
-        + days.map(day => "{day},Attendance,1\n").join(""),
-    )
-    write_file(
-      "old/scores.csv",
-      "id,name,Final,{days.join(",")}\n1,Absent,65{",0".repeat(12)}\n2,Present,56{",1".repeat(12)}\n",
-    )
+  course = course_of(
+    "Attendance,5,\nExams,95,\n",
+    "Final,Exams,100\n" + days.map(day => "{day},Attendance,1\n").join(""),
+  )
+
+  students = "1,Absent,65{",0".repeat(12)}\n2,Present,56{",1".repeat(12)}\n"
+  with_course(course.with_students(students), () => {
     expect run_command(usual).stdout.contains("     5.00%  12.00%      12  Attendance\n")
     expect lines_of("standings.csv")[1..] == [
       "1,Absent,61.75,pass,57.20,fail,60.00,pass,57.20,2.80,60.00,yes,"
@@ -157,14 +127,9 @@ test "results are kept when attendance outgrows its 5%" with scenarios {
 test "a fall that's due to the one-point minimum is pointed out, and isn't just called rounding"
     with scenarios {
   drills = List.filled_by(20, drill => "D{drill}")
-  with_example(() => {
-    write_file("old/categories.csv", "category,weight,drop\nWork,100,\n")
-    write_file(
-      "old/assignments.csv",
-      "assignment,category,out of\nApp,Work,480\n"
-        + drills.map(drill => "{drill},Work,1\n").join(""),
-    )
-    write_file("old/scores.csv", "id,name,App,{drills.join(",")}\n1,Amal,480{",0".repeat(20)}\n")
+  course =
+    course_of("Work,100,\n", "App,Work,480\n" + drills.map(drill => "{drill},Work,1\n").join(""))
+  with_course(course.with_students("1,Amal,480{",0".repeat(20)}\n"), () => {
     printed = run_command(usual).stdout
     expect lines_of("standings.csv")[1]
       == "1,Amal,96.00,pass,80.00,pass,80.00,pass,80.00,0.00,80.00,no,"
@@ -179,9 +144,13 @@ test "a fall that's due to the one-point minimum is pointed out, and isn't just 
 }
 
 test "likely typing mistakes are pointed out" with scenarios {
-  with_example(() => {
-    write_file("old/categories.csv", categories.replace("20%", "2%"))
-    write_file("old/scores.csv", scores.replace("Haddad,9,", "Haddad,90,"))
+  course = CourseFiles {
+    ..example,
+    categories: example.categories.replace("20%", "2%"),
+    scores: example.scores.replace("Haddad,9,", "Haddad,90,"),
+  }
+
+  with_course(course, () => {
     printed = run_command(usual).stdout
     expect printed.contains("Check: the weights add up to 82, not 100")
     expect printed.contains("    001  90 of 10  Quiz 1\n")
@@ -189,8 +158,7 @@ test "likely typing mistakes are pointed out" with scenarios {
 }
 
 test "a course with no students yet still gets its point values" with scenarios {
-  with_example(() => {
-    write_file("old/scores.csv", scores.cut('\n').0)
+  with_course(CourseFiles { ..example, scores: example.scores.cut('\n').0 }, () => {
     expect run_command(usual).stdout.contains("Nobody's pass or fail would change")
     expect lines_of("points.csv").size == 8
   })
@@ -201,11 +169,13 @@ test "punctuation in an assignment's name isn't taken for the file's separator" 
   mark = each(",", ";", "|")
   title = ["HTML", "CSS", "JS", "Git", "SQL"].join(mark)
   header: List<Text> = ["id", "name", "Q1", if mark == separator { "\"{title}\"" } else { title }]
-  with_quiz_and_exam(header.join(separator), () => {
-    write_file(
-      "old/assignments.csv",
-      "assignment,category,out of\nQ1,Quizzes,10\n\"{title}\",Final,9\n",
-    )
+  course = CourseFiles {
+    ..quiz_and_exam,
+    assignments: "assignment,category,out of\nQ1,Quizzes,10\n\"{title}\",Final,9\n",
+    scores: header.join(separator),
+  }
+
+  with_course(course, () => {
     expect run_command(usual).stderr == ""
     expect lines_of("points.csv")[2] == "{title},Final,9,80"
   })
@@ -216,13 +186,12 @@ test "the ends of every range are converted" with scenarios {
   (weight, out_of) = (each("0.0001", "1000000"), each("0.0001", "1000000"))
   (total, pass_mark) = (each(4, 1_000_000), each("0.01%", "100"))
   cap = each("", " --cap-scores")
-  with_example(() => {
-    write_file("old/categories.csv", "category,weight,drop\nX,{weight},1\nY,1000000,9\n")
-    write_file(
-      "old/assignments.csv",
-      "assignment,category,out of\nA,X,{out_of}\nB,X,0.0001\nC,X,1000000\nD,Y,{out_of}\n",
-    )
-    write_file("old/scores.csv", "id,name,A,B,C,D\n1,Top,1000000,0,EX,\n2,Low,0,0,0,0\n3,New,,,,\n")
+  course = course_of(
+    "X,{weight},1\nY,1000000,9\n",
+    "A,X,{out_of}\nB,X,0.0001\nC,X,1000000\nD,Y,{out_of}\n",
+  )
+
+  with_course(course.with_students("1,Top,1000000,0,EX,\n2,Low,0,0,0,0\n3,New,,,,\n"), () => {
     expect run_command("old --total {total} --pass {pass_mark} --out new{cap}").exit_code == 0
 
     after = lines_of("standings.csv").map(line => copy line.split(',').list()[7])
@@ -231,24 +200,19 @@ test "the ends of every range are converted" with scenarios {
 }
 
 test "a name can't run as a formula in a spreadsheet" with scenarios {
-  with_example(() => {
-    write_file("old/scores.csv", scores.replace("Amal Haddad", "=1+1"))
-    expect run_command(usual).exit_code == 0
-    expect lines_of("gradebook.csv")[2].contains("'=1+1")
-  })
+  with_course(
+    CourseFiles { ..example, scores: example.scores.replace("Amal Haddad", "=1+1") },
+    () => {
+      expect run_command(usual).exit_code == 0
+      expect lines_of("gradebook.csv")[2].contains("'=1+1")
+    },
+  )
 }
 
 test "the summary lists an id and an assignment that were given an apostrophe" with scenarios {
-  with_example(() => {
-    write_file("old/categories.csv", "category,weight,drop\nQuizzes,0.2,0\nFinal,0.8,0\n")
-    write_file(
-      "old/assignments.csv",
-      "assignment,category,out of\n@media queries,Quizzes,10\nExam,Final,100\n",
-    )
-    write_file(
-      "old/scores.csv",
-      "id,name,@media queries,Exam\n@amal,Amal,9,90\n+962791234567,=Omar,2,20\n'ali,Ali,7,70\n",
-    )
+  course = course_of("Quizzes,0.2,0\nFinal,0.8,0\n", "@media queries,Quizzes,10\nExam,Final,100\n")
+  students = "@amal,Amal,9,90\n+962791234567,=Omar,2,20\n'ali,Ali,7,70\n"
+  with_course(course.with_students(students), () => {
     expect run_command(usual) == CommandResult {
       exit_code: 0,
       stdout: """
@@ -276,9 +240,8 @@ test "the summary lists an id and an assignment that were given an apostrophe" w
 }
 
 test "an apostrophe is listed wherever it was added, and after every other warning" with scenarios {
-  odd_ids =
-    "id,name,Q1,Exam\n'@a,A,11,90\nb;=c,B,9,90\n\"d\n=e\",D,9,90\n\u{feff}f,F,9,90\nID,I,9,90\n"
-  with_quiz_and_exam(odd_ids, () => {
+  odd_ids = "'@a,A,11,90\nb;=c,B,9,90\n\"d\n=e\",D,9,90\n\u{feff}f,F,9,90\nID,I,9,90\n"
+  with_course(quiz_and_exam.with_students(odd_ids), () => {
     expect run_command(usual).stdout.cut_text("Remove it before importing.\n").1 == """
 
           kind  written as
@@ -312,10 +275,10 @@ fn distinct_names(drawn: [List<Piece>]) -> List<Text> {
   Set.of(names).keys().filter(name => not name.is_empty())
 }
 
-fn write_sheet(name: Str, rows: [List<Text>]) {
+fn exact_csv(rows: [List<Text>]) -> Text {
   var text = ""
   for row in rows { csv.add_exact_row(edit text, row, ',') }
-  write_file("old/{name}", text)
+  text
 }
 
 test "the summary lists just the ids and assignments that gradebook.csv doesn't have as they were" (
@@ -331,12 +294,15 @@ test "the summary lists just the ids and assignments that gradebook.csv doesn't 
     marks.push([id, "={id}", "5"] + List.filled(titles.size, "5"))
   }
 
-  with_example(() => {
-    // The exam is listed first, but its category puts it last in gradebook.csv.
-    quizzes = if titles.is_empty() { "" } else { "Quizzes,20,0\n" }
-    write_file("old/categories.csv", "category,weight,drop\n{quizzes}Final,80,0\n")
-    write_sheet("assignments.csv", work)
-    write_sheet("scores.csv", marks)
+  // The exam is listed first, but its category puts it last in gradebook.csv.
+  quiz_row = if titles.is_empty() { "" } else { "Quizzes,20,0\n" }
+  course = CourseFiles {
+    categories: "category,weight,drop\n{quiz_row}Final,80,0\n",
+    assignments: exact_csv(work),
+    scores: exact_csv(marks),
+  }
+
+  with_course(course, () => {
     printed = run_command("old --total 1000 --pass 60 --out new").stdout
     written = rows_of("gradebook.csv")
 
@@ -356,7 +322,7 @@ test "the summary lists just the ids and assignments that gradebook.csv doesn't 
 }
 
 test "a mistake is reported, and nothing is written" with scenarios {
-  with_example(() => {
+  with_course(example, () => {
     expect run_command("old --total 6 --pass 60 --out new") == CommandResult {
       exit_code: 1,
       stderr: "to-points: --total must be at least 7, to give a point to each assignment that counts\n",
@@ -370,7 +336,7 @@ test "a mistake is reported, and nothing is written" with scenarios {
     expect run_command("old --total 100 --pass 101 --out new").exit_code == 2
     expect run_command("old --total 99.5 --pass 60 --out new").exit_code == 2
 
-    write_file("old/scores.csv", scores.replace("002", "001"))
+    write_file("old/scores.csv", example.scores.replace("002", "001"))
     expect run_command(usual) == CommandResult {
       exit_code: 1,
       stderr: "to-points: scores.csv, row 3: the id \"001\" is listed twice\n",
@@ -380,11 +346,11 @@ test "a mistake is reported, and nothing is written" with scenarios {
   })
 }
 
-const three_students = "id,name,Q1,Exam\na,Amal,9,90\nb,Omar,2,20\nc,Rana,EX,70\n"
+const three_students = quiz_and_exam.with_students("a,Amal,9,90\nb,Omar,2,20\nc,Rana,EX,70\n")
 
 test "a pass mark that could be a fraction is refused, with both readings" with scenarios {
   (typed, readings) = each(("0.6", "60% or 0.6%"), ("1", "100% or 1%"))
-  with_quiz_and_exam(three_students, () => {
+  with_course(three_students, () => {
     expect run_command("old --total 100 --pass {typed} --out new") == CommandResult {
       exit_code: 2,
       stderr: "to-points: --pass {typed} could mean {readings}, so write it with a %\n",
@@ -395,7 +361,7 @@ test "a pass mark that could be a fraction is refused, with both readings" with 
 }
 
 test "a pass mark may end in a percent sign" with scenarios {
-  with_quiz_and_exam(three_students, () => {
+  with_course(three_students, () => {
     expect run_command("old --total 100 --pass {each("60", "60%")} --out new") == CommandResult {
       exit_code: 0,
       stdout: """
@@ -419,7 +385,7 @@ test "a pass mark may end in a percent sign" with scenarios {
 
 test "a low pass mark is used if it can't be a fraction" with scenarios {
   (typed, pass_line) = each(("0.6%", "0.60"), ("1.01", "1.01"))
-  with_quiz_and_exam(three_students, () => {
+  with_course(three_students, () => {
     expect run_command("old --total 100 --pass {typed} --out new") == CommandResult {
       exit_code: 0,
       stdout: """
@@ -454,15 +420,16 @@ test "however a pass mark is written, it's used as it was meant or else refused"
     (course.plain(Number.units(meant.units)), meant == 0),  // As a fraction of 1.
   )
 
-  with_quiz_and_exam(three_students, () => {
+  with_course(three_students, () => {
     expect pass_mark_used(typed) == if is_clear { some(meant.text()) } else { none }
   })
 }
 
+const with_results = CourseFiles { ..quiz_and_exam, scores: "id,name,Q1,Exam,result\n" }
+
 test "a listed result that the scores don't give stops the move" with scenarios {
-  with_example(() => {
-    header = "{scores.cut('\n').0},result\n"
-    write_file("old/scores.csv", header + "9,Nour,6,6,6,12,15,30,59,pass\n")
+  header = "{example.scores.cut('\n').0},result\n"
+  with_course(CourseFiles { ..example, scores: header + "9,Nour,6,6,6,12,15,30,59,pass\n" }, () => {
     expect run_command(usual) == CommandResult {
       exit_code: 1,
       stderr: "to-points: student 9 is listed as a pass, but the scores give 59.66%; "
@@ -479,7 +446,7 @@ test "a listed result that the scores don't give stops the move" with scenarios 
 }
 
 test "a listed result with nothing graded gets advice that can help" with scenarios {
-  with_quiz_and_exam("id,name,Q1,Exam,result\na,Amal,9,90,pass\nb,Omar,EX,,fail\n", () => {
+  with_course(with_results.with_students("a,Amal,9,90,pass\nb,Omar,EX,,fail\n"), () => {
     expect run_command(usual) == CommandResult {
       exit_code: 1,
       stderr: "to-points: student b is listed as a fail, but nothing that counts is graded; "
@@ -489,22 +456,25 @@ test "a listed result with nothing graded gets advice that can help" with scenar
 }
 
 test "a score in a category with no weight doesn't count as graded" with scenarios {
-  with_quiz_and_exam("id,name,Q1,Exam,result\na,Amal,9,,pass\n", () => {
-    write_file("old/categories.csv", "category,weight,drop\nQuizzes,0,0\nFinal,100,0\n")
+  course = CourseFiles {
+    ..with_results,
+    categories: "category,weight,drop\nQuizzes,0,0\nFinal,100,0\n",
+  }
+
+  with_course(course.with_students("a,Amal,9,,pass\n"), () => {
     expect run_command(usual).stderr.contains("a is listed as a pass, but nothing that counts is")
   })
 }
 
 test "each student whose listed result differs has a line" with scenarios {
   listed = """
-    id,name,Q1,Exam,result
     s101,Amal,9,90,fail
     s102,Omar,2,20,fail
     s103,Hiba,EX,,pass
     s104,Rana,6,59,pass
     """
 
-  with_quiz_and_exam(listed, () => {
+  with_course(with_results.with_students(listed), () => {
     expect run_command(usual) == CommandResult {
       exit_code: 1,
       stderr: "to-points: student s101 is listed as a fail, but the scores give 90.00%; "
@@ -531,7 +501,7 @@ table Work     | marks: Str | gives: Str | finding: Str {
 test "a refusal names just the students who differ, in the order of scores.csv" (
   students: List<(Work, Bool?)>,
 ) with scenarios {
-  var rows = "id,name,Q1,Exam,result\n", expected = ""
+  var rows = "", expected = ""
   for index, (work, is_listed_as_passing) in students {
     id = students.size - index
     listed = is_listed_as_passing.map(passes => if passes { "pass" } else { "fail" }) else ""
@@ -546,7 +516,7 @@ test "a refusal names just the students who differ, in the order of scores.csv" 
     expected.add("to-points: student {id} is listed as a {listed}, but {work.finding}; {advice}\n")
   }
 
-  with_quiz_and_exam(rows, () => {
+  with_course(with_results.with_students(rows), () => {
     ran = run_command(usual)
     expect ran.stderr == expected
     expect ran.exit_code == if expected.is_empty() { 0 } else { 1 }
@@ -555,22 +525,22 @@ test "a refusal names just the students who differ, in the order of scores.csv" 
 }
 
 test "a folder with files in it is never replaced" with scenarios {
-  with_example(() => {
+  with_course(example, () => {
     expect run_command("old --total 100 --pass 60 --out old") == CommandResult {
       exit_code: 3,
       stderr: "to-points: old already exists, so choose a new folder for --out\n",
     }
 
-    expect read_file("old/scores.csv") == scores and read_file("old/gradebook.csv") is none
+    expect read_file("old/scores.csv") == example.scores and read_file("old/gradebook.csv") is none
   })
 }
 
 test "whatever fails, the results are whole or absent" with scenarios {
-  with_example(() => check_all_or_nothing(usual))
+  with_course(example, () => check_all_or_nothing(usual))
 }
 
 test "of two runs into one folder, one wins and its files aren't mixed" with scenarios {
-  with_example(() => {
+  with_course(example, () => {
     first = start_command(usual)
     second = start_command("old --total 1000 --pass 60 --out new")
     codes = (first.wait_for_exit(1m), second.wait_for_exit(1m))
@@ -587,27 +557,23 @@ test "a damaged file is converted or refused, and never crashes" (
   position: u16,
   new_byte: u8?,
 ) with scenarios {
-  files = [("categories", categories), ("assignments", assignments), ("scores", scores)]
-  (name, text) = files[file % 3]
-  var damaged = copy text.bytes
-  index = Int(position) % damaged.size
-  if new_byte is some(byte) { damaged[index] = byte } else { damaged.truncate(index) }
-
-  with_example(() => {
-    write_file("old/{name}.csv", damaged)
-    code = run_command(usual).exit_code
-    expect code == if read_file("new/gradebook.csv") is none { 1 } else { 0 }
+  name = ["categories", "assignments", "scores"][file % 3]
+  with_course(example, () => {
+    damage("old/{name}.csv", position, new_byte)
+    expect_saved_or_refused(usual)
   })
 }
 
-const updating = "old --total 100 --pass 60 --update e.csv --out new"
-
-const midterm_scores = """
-  id,name,Q1,Q2,Q3,Exam,result
-  001,Amal,9,8,,,pass
-  002,Omar,missing,5,,,fail
-  003,Rana,EX,7,,,pass
-  """
+// A course that's half graded.
+const midterm = CourseFiles {
+  ..three_quizzes_and_exam,
+  scores: """
+    id,name,Q1,Q2,Q3,Exam,result
+    001,Amal,9,8,,,pass
+    002,Omar,missing,5,,,fail
+    003,Rana,EX,7,,,pass
+    """,
+}
 
 const filled_in = """
   id,name,Q1,Q2,Q3,Exam,Adjustment: excused work,Adjustment: awaiting a grade,Adjustment: dropped score,Adjustment: keeps pass or fail
@@ -618,22 +584,9 @@ const filled_in = """
   004,Hiba,EX,EX,,,,,,
   """
 
-// Replaces the example with a course that's half graded, and puts the platform's file in e.csv.
-fn with_midterm(platform_file: Str, scene: fn()) {
-  with_example(() => {
-    write_file("old/categories.csv", "category,weight,drop\nQuizzes,20,1\nFinal,80,0\n")
-    write_file(
-      "old/assignments.csv",
-      "assignment,category,out of\nQ1,Quizzes,10\nQ2,Quizzes,10\nQ3,Quizzes,10\nExam,Final,100\n",
-    )
-    write_file("old/scores.csv", midterm_scores)
-    write_file("e.csv", platform_file)
-    scene()
-  })
-}
-
 test "an update says what changed, and saves the next update's gradebook" with scenarios {
-  with_midterm(filled_in, () => {
+  with_course(midterm, () => {
+    write_file("e.csv", filled_in)
     expect run_command(updating) == CommandResult {
       exit_code: 0,
       stdout: """
@@ -671,7 +624,8 @@ test "an update says what changed, and saves the next update's gradebook" with s
 }
 
 test "an untouched update and a plain run both write an update's files again" with scenarios {
-  with_midterm(filled_in, () => {
+  with_course(midterm, () => {
+    write_file("e.csv", filled_in)
     expect run_command(updating).exit_code == 0
     expect run_command("new --total 100 --pass 60 --update new/gradebook.csv --out w2").stdout
       == "Updated 4 students, with 0 new scores.\n\nSaved in w2. Teachers should read by-hand.txt there.\n"
@@ -702,16 +656,8 @@ test "an untouched update and a plain run both write an update's files again" wi
 }
 
 test "rounding in an update takes nobody across the pass mark" with scenarios {
-  with_example(() => {
-    write_file("old/categories.csv", "category,weight,drop\nLabs,100,0\n")
-    write_file(
-      "old/assignments.csv",
-      "assignment,category,out of\nL1,Labs,10\nL2,Labs,10\nL3,Labs,10\n",
-    )
-    write_file(
-      "old/scores.csv",
-      "id,name,L1,L2,L3\na,Amal,,,\nb,Omar,5.99,6,6\nc,Rana,6.01,6.01,5.98\n",
-    )
+  labs = course_of("Labs,100,0\n", "L1,Labs,10\nL2,Labs,10\nL3,Labs,10\n")
+  with_course(labs.with_students("a,Amal,,,\nb,Omar,5.99,6,6\nc,Rana,6.01,6.01,5.98\n"), () => {
     write_file(
       "e.csv",
       """
@@ -738,16 +684,8 @@ test "rounding in an update takes nobody across the pass mark" with scenarios {
 
 test "an update matches names with or without their apostrophes, and records them with none"
     with scenarios {
-  with_example(() => {
-    write_file("old/categories.csv", "category,weight,drop\nQuizzes,20,0\nFinal,80,0\n")
-    write_file(
-      "old/assignments.csv",
-      "assignment,category,out of\n@media,Quizzes,10\nExam,Final,100\n",
-    )
-    write_file(
-      "old/scores.csv",
-      "id,name,@media,Exam\n@amal,Amal,9,\n@omar,Omar,EX,55\nc,Rana,7,70\n",
-    )
+  course = course_of("Quizzes,20,0\nFinal,80,0\n", "@media,Quizzes,10\nExam,Final,100\n")
+  with_course(course.with_students("@amal,Amal,9,\n@omar,Omar,EX,55\nc,Rana,7,70\n"), () => {
     write_file(
       "e.csv",
       """
@@ -792,73 +730,65 @@ test "an update matches names with or without their apostrophes, and records the
   })
 }
 
-// Returns each line of a refusal, without its advice.
-fn refusal_of_update(command: Str = updating) -> List<Text> {
-  ran = run_command(command)
-  expect ran.exit_code == 1 and ran.stdout == ""
-  expect read_file("new/gradebook.csv") is none and read_file("new/scores.csv") is none
-  ran.stderr.lines().map(line => copy line.cut(';').0)
-}
-
 const midterm_top = "id,name,Q1,Q2,Q3,Exam\n,Points possible,7,7,6,80\n"
 
 test "an update with unclear cells is refused, with a line for each" with scenarios {
-  with_midterm(
-    midterm_top + "001,Amal,,5.60,,\n002,Omar,0,3.50,4.125,\n003,Rana,0,4.90,,\n",
-    () => {
-      expect refusal_of_update() == [
-        `to-points: e.csv, row 3: student 001, under "Q1": the cell is empty, but a score is recorded`,
-        `to-points: e.csv, row 4: student 002, under "Q3": no allowed score earns "4.125"`,
-        `to-points: e.csv, row 5: student 003, under "Q1": the cell is 0, but the work is excused`,
-      ]
-    },
-  )
+  rows = "001,Amal,,5.60,,\n002,Omar,0,3.50,4.125,\n003,Rana,0,4.90,,\n"
+  with_course(midterm, () => {
+    write_file("e.csv", midterm_top + rows)
+    expect refusal_of(updating) == [
+      `to-points: e.csv, row 3: student 001, under "Q1": the cell is empty, but a score is recorded`,
+      `to-points: e.csv, row 4: student 002, under "Q3": no allowed score earns "4.125"`,
+      `to-points: e.csv, row 5: student 003, under "Q1": the cell is 0, but the work is excused`,
+    ]
+  })
 }
 
 test "an update whose ids have lost their zeros is refused" with scenarios {
-  with_midterm(midterm_top + "1,Amal,6.3,5.6,,\n2,Omar,0,3.5,,\n3,Rana,,4.9,,\n", () => {
-    expect refusal_of_update() == [1, 2, 3].map(n => "to-points: e.csv: student 00{n} has no row")
+  with_course(midterm, () => {
+    write_file("e.csv", midterm_top + "1,Amal,6.3,5.6,,\n2,Omar,0,3.5,,\n3,Rana,,4.9,,\n")
+    expect refusal_of(updating) == [1, 2, 3].map(n => "to-points: e.csv: student 00{n} has no row")
   })
 }
 
 test "an update with other point values is refused" with scenarios {
   rows = "001,Amal,6.30,5.60,,70\n002,Omar,0,3.50,,\n003,Rana,,4.90,,\n"
-  with_midterm(midterm_top.replace("80", "100") + rows, () => {
-    expect refusal_of_update() == [
+  with_course(midterm, () => {
+    write_file("e.csv", midterm_top.replace("80", "100") + rows)
+    expect refusal_of(updating) == [
       `to-points: e.csv, row 2: "Points possible" is "100" under "Exam", but --total gives it 80`,
     ]
   })
 }
 
 test "a listed result is checked against the recorded marks, and not the new ones" with scenarios {
-  with_midterm(filled_in, () => {
-    write_file("old/scores.csv", midterm_scores.replace("fail", "pass"))
-    expect refusal_of_update()
+  with_course(CourseFiles { ..midterm, scores: midterm.scores.replace("fail", "pass") }, () => {
+    write_file("e.csv", filled_in)
+    expect refusal_of(updating)
       == ["to-points: student 002 is listed as a pass, but the scores give 50.00%"]
   })
 }
 
 test "an update's file has to be readable" with scenarios {
-  with_example(() => {
+  with_course(example, () => {
     expect run_command(updating)
       == CommandResult { exit_code: 2, stderr: "to-points: e.csv: no such file or folder\n" }
   })
 }
 
 test "whatever fails, an update's results are whole or absent" with scenarios {
-  with_midterm(filled_in, () => check_all_or_nothing(updating))
+  with_course(midterm, () => {
+    write_file("e.csv", filled_in)
+    check_all_or_nothing(updating)
+  })
 }
 
 test "a damaged update is used or refused, and never crashes" (position: u16, new_byte: u8?)
     with scenarios {
-  var damaged = copy filled_in.bytes
-  index = Int(position) % damaged.size
-  if new_byte is some(byte) { damaged[index] = byte } else { damaged.truncate(index) }
-
-  with_midterm("", () => {
-    write_file("e.csv", damaged)
-    code = run_command(updating).exit_code
-    expect code == if read_file("new/gradebook.csv") is none { 1 } else { 0 }
+  with_course(midterm, () => {
+    write_file("e.csv", filled_in)
+    damage("e.csv", position, new_byte)
+    expect_saved_or_refused(updating)
   })
 }
 
@@ -868,13 +798,17 @@ test "any id, name and assignment comes through two updates as it was recorded" 
 ) with scenarios {
   name = first.spelling + rest.map(piece => piece.spelling).join("")
   marks: List<List<Text>> = [["id", "name", name, "Exam"], [name, name, "5.0001", "EX"]]
-  with_quiz_and_exam("", () => {
-    write_sheet("assignments.csv", [
+  course = CourseFiles {
+    ..quiz_and_exam,
+    assignments: exact_csv([
       ["assignment", "category", "out of"],
       [name, "Quizzes", "10"],
       ["Exam", "Final", "100"],
-    ])
-    write_sheet("scores.csv", marks)
+    ]),
+    scores: exact_csv(marks),
+  }
+
+  with_course(course, () => {
     expect run_command("old --total 100 --pass 60 --out w0").stderr == ""
     expect run_command("old --total 100 --pass 60 --update w0/gradebook.csv --out w1").stderr == ""
     expect run_command("w1 --total 100 --pass 60 --update w1/gradebook.csv --out new").stderr == ""
@@ -886,27 +820,8 @@ const capping = "old --total 100 --pass 60 --cap-scores --out new"
 
 const bonus_rows = "001,Amal,11,9,90\n002,Omar,12,5,45\n003,Samir,12,2,30\n"
 
-// Replaces the example with two quizzes out of 10, worth 20% each, and an exam out of 100.
-fn with_two_quizzes(rows: Str, scene: fn()) {
-  with_example(() => {
-    write_file("old/categories.csv", "category,weight,drop\nQuizzes,40,0\nFinal,60,0\n")
-    write_file(
-      "old/assignments.csv",
-      "assignment,category,out of\nQ1,Quizzes,10\nQ2,Quizzes,10\nExam,Final,100\n",
-    )
-    write_file("old/scores.csv", "id,name,Q1,Q2,Exam\n{rows}")
-    scene()
-  })
-}
-
-fn printed_by(command: Str) -> Text {
-  ran = run_command(command)
-  expect ran.exit_code == 0 and ran.stderr == ""
-  ran.stdout
-}
-
 test "a capped score has just its points, and the rest is labeled as extra credit" with scenarios {
-  with_two_quizzes(bonus_rows, () => {
+  with_course(two_quizzes_and_exam.with_students(bonus_rows), () => {
     expect printed_by(capping) == """
       Moved 3 students to a course of 100 points, of which 60.00 pass.
 
@@ -944,7 +859,7 @@ test "a capped score has just its points, and the rest is labeled as extra credi
 }
 
 test "without the cap, a score stays above its points" with scenarios {
-  with_two_quizzes(bonus_rows, () => {
+  with_course(two_quizzes_and_exam.with_students(bonus_rows), () => {
     expect printed_by(usual) == """
       Moved 3 students to a course of 100 points, of which 60.00 pass.
 
@@ -969,7 +884,7 @@ test "without the cap, a score stays above its points" with scenarios {
 }
 
 test "the cap leaves a credit that's above its assignment's points" with scenarios {
-  with_two_quizzes("001,Rana,12,EX,pending\n", () => {
+  with_course(two_quizzes_and_exam.with_students("001,Rana,12,EX,pending\n"), () => {
     expect printed_by(capping) == """
       Moved 1 student to a course of 100 points, of which 60.00 pass.
 
@@ -994,11 +909,8 @@ test "the cap leaves a credit that's above its assignment's points" with scenari
 }
 
 test "a dropped score can be both topped up and cut" with scenarios {
-  with_midterm("", () => {
-    write_file(
-      "old/scores.csv",
-      "id,name,Q1,Q2,Q3,Exam\n001,Hiba,11,12,12,46\n002,Yusuf,2,8,12,50\n",
-    )
+  students = "001,Hiba,11,12,12,46\n002,Yusuf,2,8,12,50\n"
+  with_course(three_quizzes_and_exam.with_students(students), () => {
     expect printed_by(capping) == """
       Moved 2 students to a course of 100 points, of which 60.00 pass.
 
@@ -1034,7 +946,8 @@ test "a dropped score can be both topped up and cut" with scenarios {
 }
 
 test "a score that rounds to just its points isn't cut" with scenarios {
-  with_two_quizzes("001,Amal,10,10,\n002,Omar,10.002,9.998,\n003,Rana,10.003,9.997,\n", () => {
+  students = "001,Amal,10,10,\n002,Omar,10.002,9.998,\n003,Rana,10.003,9.997,\n"
+  with_course(two_quizzes_and_exam.with_students(students), () => {
     expect printed_by(capping) == """
       Moved 3 students to a course of 100 points, of which 60.00 pass.
 
@@ -1064,14 +977,14 @@ test "a score that rounds to just its points isn't cut" with scenarios {
 }
 
 test "the cap has its column even if nobody has extra credit" with scenarios {
-  with_two_quizzes(each("", "001,Amal,10,9,90\n"), () => {
+  with_course(two_quizzes_and_exam.with_students(each("", "001,Amal,10,9,90\n")), () => {
     expect run_command(capping).exit_code == 0
     expect rows_of("gradebook.csv")[0][8] == "Adjustment: extra credit"
   })
 }
 
 test "an update takes the extra credit column only with the cap, and checks it" with scenarios {
-  with_two_quizzes("001,Amal,10,9,\n002,Omar,5,5,\n", () => {
+  with_course(two_quizzes_and_exam.with_students("001,Amal,10,9,\n002,Omar,5,5,\n"), () => {
     platform_file = """
       id,name,Q1,Q2,Exam,Adjustment: excused work,Adjustment: awaiting a grade,Adjustment: dropped score,Adjustment: extra credit,Adjustment: keeps pass or fail
       ,Points possible,20,20,60,0,0,0,0,0
@@ -1080,9 +993,9 @@ test "an update takes the extra credit column only with the cap, and checks it" 
       """
 
     write_file("e.csv", platform_file)
-    expect refusal_of_update()
+    expect refusal_of(updating)
       == [`to-points: e.csv: "Adjustment: extra credit" needs --cap-scores`]
-    expect refusal_of_update("{updating} --cap-scores") == [
+    expect refusal_of("{updating} --cap-scores") == [
       `to-points: e.csv, row 4: student 002 has "5.00" under "Adjustment: extra credit", `
         + "but the scores give 0.00",
     ]
@@ -1104,7 +1017,7 @@ test "an update takes the extra credit column only with the cap, and checks it" 
 
 // Omar only passes through his extra credit. The first gradebook may be from before the cap.
 test "untouched updates with the cap lose no extra credit" with scenarios {
-  with_two_quizzes(bonus_rows, () => {
+  with_course(two_quizzes_and_exam.with_students(bonus_rows), () => {
     _ = printed_by(capping)
     _ = printed_by("old --total 100 --pass 60 --out w0{each("", " --cap-scores")}")
     for (folder, last, out) in [("old", "w0", "w1"), ("w1", "w1", "w2")] {
@@ -1119,7 +1032,7 @@ test "untouched updates with the cap lose no extra credit" with scenarios {
 }
 
 test "an update with the cap records a number above the points in full" with scenarios {
-  with_two_quizzes("001,Amal,12,,90\n", () => {
+  with_course(two_quizzes_and_exam.with_students("001,Amal,12,,90\n"), () => {
     write_file("e.csv", "id,name,Q1,Q2,Exam\n,Points possible,20,20,60\n001,Amal,22,23,54\n")
     _ = printed_by("{updating} --cap-scores")
     expect lines_of("scores.csv")[1] == "001,Amal,11,11.5,90"
@@ -1127,21 +1040,9 @@ test "an update with the cap records a number above the points in full" with sce
   })
 }
 
-// Replaces the example with one category of quizzes, named Q1, Q2 and so on.
-fn with_quizzes(out_ofs: [Int], drops: Int, rows: Str, scene: fn()) {
-  titles = List.filled_by(out_ofs.size, i => "Q{i + 1}")
-  work = List.filled_by(out_ofs.size, i => "{titles[i]},Quizzes,{out_ofs[i]}\n")
-  with_example(() => {
-    write_file("old/categories.csv", "category,weight,drop\nQuizzes,100,{drops}\n")
-    write_file("old/assignments.csv", "assignment,category,out of\n{work.join("")}")
-    write_file("old/scores.csv", "id,name,{titles.join(",")}\n{rows}")
-    scene()
-  })
-}
-
 test "a new mark that's just enough to pass still is, after its points were rounded"
     with scenarios {
-  with_quizzes([30, 30, 30], 0, "001,Amal,,17,18\n", () => {
+  with_course(quizzes([30, 30, 30]).with_students("001,Amal,,17,18\n"), () => {
     write_file("e.csv", "id,name,Q1,Q2,Q3\n,Points possible,34,33,33\n001,Amal,21.53,18.70,19.80\n")
     expect printed_by(updating) == """
       Updated 1 student, with 1 new score.
@@ -1158,7 +1059,8 @@ test "a new mark that's just enough to pass still is, after its points were roun
 }
 
 test "rounding a new mark's points doesn't change which score is dropped" with scenarios {
-  with_quizzes([60, 15, 15], 1, "001,Amal,,5,15\n002,Omar,10,5,15\n", () => {
+  students = "001,Amal,,5,15\n002,Omar,10,5,15\n"
+  with_course(quizzes([60, 15, 15], drops: 1).with_students(students), () => {
     write_file(
       "e.csv",
       """
@@ -1184,7 +1086,7 @@ test "rounding a new mark's points doesn't change which score is dropped" with s
 
 test "a changed mark has the fewest decimal places, and an untouched one keeps its own"
     with scenarios {
-  with_quizzes([10, 10, 10], 0, "001,Amal,5,5,5\n002,Omar,6.3324,5,5\n", () => {
+  with_course(quizzes([10, 10, 10]).with_students("001,Amal,5,5,5\n002,Omar,6.3324,5,5\n"), () => {
     write_file(
       "e.csv",
       """
@@ -1211,7 +1113,7 @@ test "a changed mark has the fewest decimal places, and an untouched one keeps i
 }
 
 test "work that's excused by an update loses its placeholder" with scenarios {
-  with_quizzes([10, 10], 0, "001,Amal,5,\n", () => {
+  with_course(quizzes([10, 10]).with_students("001,Amal,5,\n"), () => {
     write_file(
       "e.csv",
       """
@@ -1241,7 +1143,7 @@ const extra_credit_top = "id,name,Q1,Q2,Adjustment: extra credit\n,Points possib
 
 // The platform passes Amal with 26. Without her extra credit, she would fail with 22.
 test "an update is refused if extra credit is only in its column" with scenarios {
-  with_quizzes([10, 10], 0, "s101,Amal,,1\n", () => {
+  with_course(quizzes([10, 10]).with_students("s101,Amal,,1\n"), () => {
     write_file("e.csv", extra_credit_top + "s101,Amal,20,2.00,4\n")
     expect run_command(capped_update) == CommandResult {
       exit_code: 1,
@@ -1256,9 +1158,9 @@ test "an update is refused if extra credit is only in its column" with scenarios
 
 test "an update is refused if extra credit was raised or lowered only in its column"
     with scenarios {
-  with_quizzes([10, 10], 0, "s101,Amal,12,1\ns102,Omar,12,1\n", () => {
+  with_course(quizzes([10, 10]).with_students("s101,Amal,12,1\ns102,Omar,12,1\n"), () => {
     write_file("e.csv", extra_credit_top + "s101,Amal,20.00,2.00,5\ns102,Omar,20.00,2.00,0\n")
-    expect refusal_of_update(capped_update) == [
+    expect refusal_of(capped_update) == [
       `to-points: e.csv, row 3: student s101 has "5" under "Adjustment: extra credit", `
         + "but the scores give 4.00",
       `to-points: e.csv, row 4: student s102 has "0" under "Adjustment: extra credit", `
@@ -1269,7 +1171,8 @@ test "an update is refused if extra credit was raised or lowered only in its col
 
 test "extra credit may be left empty, or be what it was before the update or is after it"
     with scenarios {
-  with_quizzes([10, 10], 0, "001,Amal,,1\n002,Omar,12,8\n003,Rana,11,5\n004,Hiba,,5\n", () => {
+  students = "001,Amal,,1\n002,Omar,12,8\n003,Rana,11,5\n004,Hiba,,5\n"
+  with_course(quizzes([10, 10]).with_students(students), () => {
     rows = """
       001,Amal,24,2.00,4
       002,Omar,18,16.00,4.00
@@ -1334,7 +1237,7 @@ table CreditCell | cell: Str | amount: Str? {
 }
 
 fn extra_credit_in(folder: Str, id: Str) -> Text? {
-  rows = csv.rows(read_file("{folder}/gradebook.csv") else panic("{folder} wasn't written"), ',')
+  rows = rows_of("gradebook.csv", folder)
   column = rows[0].find("Adjustment: extra credit") else panic("{folder} wasn't capped")
   (try rows.first_where(row => row[0] == id))[column]
 }
@@ -1351,7 +1254,7 @@ test "extra credit that was changed in its column is kept, or else its student i
     without_column.add("s{index},Amal,{quiz.cell},2\n")
   }
 
-  with_quizzes([10, 10], 0, recorded, () => {
+  with_course(quizzes([10, 10]).with_students(recorded), () => {
     write_file("e.csv", with_column)
     write_file("bare.csv", without_column)
     _ = printed_by("old --total 40 --pass 60 --cap-scores --out before")
@@ -1372,15 +1275,15 @@ test "extra credit that was changed in its column is kept, or else its student i
       _ = printed_by(capped_update)
       expect read_file("new/scores.csv") == read_file("after/scores.csv")
     } else {
-      expect refusal_of_update(capped_update) == lost
+      expect refusal_of(capped_update) == lost
     }
   })
 }
 
 test "the extra credit column is checked last" with scenarios {
-  with_quizzes([10, 10], 0, "001,Amal,,1\n002,Omar,5,5\n", () => {
+  with_course(quizzes([10, 10]).with_students("001,Amal,,1\n002,Omar,5,5\n"), () => {
     write_file("e.csv", extra_credit_top + "001,Amal,20,2,4\n002,Omar,,10,0\n")
-    expect refusal_of_update(capped_update) == [
+    expect refusal_of(capped_update) == [
       `to-points: e.csv, row 4: student 002, under "Q1": the cell is empty, but a score is recorded`,
     ]
   })
@@ -1388,7 +1291,7 @@ test "the extra credit column is checked last" with scenarios {
 
 test "without the cap, the refusal of the extra credit column names the option" with scenarios {
   heading = each("Adjustment: extra credit", "ADJUSTMENT: Extra Credit")
-  with_quizzes([10, 10], 0, "001,Amal,12,1\n", () => {
+  with_course(quizzes([10, 10]).with_students("001,Amal,12,1\n"), () => {
     write_file(
       "e.csv",
       "id,name,Q1,Q2,{heading}\n,Points possible,20,20,0\n001,Amal,20.00,2.00,4.00\n",
@@ -1402,7 +1305,7 @@ test "without the cap, the refusal of the extra credit column names the option" 
 
 test "an assignment that's added as by-hand.txt says leaves the old scores as they were"
     with scenarios {
-  with_quizzes([10, 10], 0, "001,Amal,5,5\n", () => {
+  with_course(quizzes([10, 10]).with_students("001,Amal,5,5\n"), () => {
     write_file("e.csv", "id,name,Q1,Q2\n,Points possible,50,50\n001,Amal,25.00,25.00\n")
     _ = printed_by("old --total 100 --pass 60 --update e.csv --out w1")
     write_file("w1/assignments.csv", "{read_file("w1/assignments.csv") else ""}Q3,Quizzes,10\n")
