@@ -1,5 +1,5 @@
 import ./course { Category }
-import ./sheet { Problems }
+import ./samples { problems_from }
 
 // The two assignments are worth 4 and 6 points.
 fn gradebook_from(text: Str, first: Str = "@Q", second: Str = "Exam") -> Gradebook {
@@ -9,19 +9,12 @@ fn gradebook_from(text: Str, first: Str = "@Q", second: Str = "Exam") -> Gradebo
   ]
 
   category = Category { name: "Work", weight: 100, drops: 0, assignments }
-  read(sheet.read("e", text, "id"), plan.make([category], 10), caps_scores: false)
+  points = plan.make([category], 10) catch _ { panic("ten points are enough") }
+  read(sheet.read("e", text, "id"), points, caps_scores: false)
 }
 
 fn problems_with(text: Str, first: Str = "@Q", second: Str = "Exam") -> List<Text> {
-  _ = gradebook_from(text, first, second) catch e {
-    return match e {
-      Problem(problem) => [problem.describe()]
-      Problems(problems) => problems.all.map(problem => problem.describe())
-      plan.TotalTooSmall(_) => panic("ten points are enough")
-    }
-  }
-
-  []
+  problems_from(() => { _ = gradebook_from(text, first, second) })
 }
 
 test "columns and rows come in any order, and the adjustments are ignored" {

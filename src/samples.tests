@@ -1,5 +1,6 @@
-// Builds small courses and students for the tests.
+// Builds small courses and students for the tests, and reads refusals.
 import ./course { Amount, Assignment, Category, Mark, OutOf, Student }
+import ./sheet { Problem, Problems }
 
 // Each row is a category's weight, its drops, and what each of its assignments is out of. The
 // assignments are named A1, A2 and so on, in the order that a student's marks have.
@@ -19,3 +20,15 @@ pub fn categories_of(rows: [(Amount, Size, List<OutOf>)]) -> List<Category> {
 }
 
 pub fn student_with(marks: [Mark]) -> Student { Student { id: "1", name: "Amal", marks } }
+
+// Returns a line for each mistake that `attempt` finds in a file.
+pub fn problems_from(attempt: fn() fails Problem | Problems) -> List<Text> {
+  attempt() catch e {
+    return match e {
+      Problem(problem) => [problem.describe()]
+      Problems(problems) => problems.all.map(problem => problem.describe())
+    }
+  }
+
+  []
+}

@@ -1,6 +1,5 @@
 import ./plan
-import ./samples { categories_of }
-import ./sheet { Problems }
+import ./samples { categories_of, problems_from }
 
 const amal = Student { id: "001", name: "Amal", marks: [:score(9), :awaiting] }
 const omar = Student { id: "@omar", name: "Omar", marks: [:excused, :score(5.001)] }
@@ -8,22 +7,15 @@ const omar = Student { id: "@omar", name: "Omar", marks: [:excused, :score(5.001
 // A1 and A2 were out of 10, and are worth 5 points each.
 fn updated(recorded: [Student], rows: Str) -> List<Student> {
   file = sheet.read("e", "id,name,A1,A2\n,Points possible,5,5\n{rows}", "id")
-  apply(
-    recorded,
-    platform.read(file, plan.make(categories_of([(100, 0, [10, 10])]), 10), caps_scores: false),
-  ).students
+  points = plan.make(categories_of([(100, 0, [10, 10])]), 10) catch _ {
+    panic("ten points are enough")
+  }
+
+  apply(recorded, platform.read(file, points, caps_scores: false)).students
 }
 
 fn problems_with(recorded: [Student], rows: Str) -> List<Text> {
-  _ = updated(recorded, rows) catch e {
-    return match e {
-      Problem(problem) => [problem.describe()]
-      Problems(problems) => problems.all.map(problem => problem.describe())
-      plan.TotalTooSmall(_) => panic("ten points are enough")
-    }
-  }
-
-  []
+  problems_from(() => { _ = updated(recorded, rows) })
 }
 
 test "recorded students keep their ids, names and order, and new ones follow" {
