@@ -154,6 +154,43 @@ test "extra credit may be left empty, or be what it was before the update or is 
   })
 }
 
+test "a new student's extra credit is accepted, in Arabic digits too" with scenarios {
+  with_course(quizzes([10, 10]).with_students("001,Amal,12,1\n"), () => {
+    write_file(
+      "e.csv",
+      "id;name;Q1;Q2;Adjustment: extra credit\n002;Omar;٢٢;٤;٢\n001;Amal;٢٠;٢٫٠٠;\n"
+        + ";Points possible;٢٠;٢٠;٠\n",
+    )
+    expect printed_by(capped_update) == """
+      Updated 2 students, with 2 new scores.
+
+      These standings changed.
+
+          id   was  now          name
+          002  new  pass 65.00%  Omar
+
+      Check: these scores are above full marks, and were kept as extra credit.
+
+          id   score     assignment
+          001  12 of 10  Q1
+          002  11 of 10  Q1
+
+      Saved in new. Teachers should read by-hand.txt there.
+
+      """
+  })
+}
+
+test "extra credit that isn't a number is refused" with scenarios {
+  with_course(quizzes([10, 10]).with_students("001,Amal,12,1\n"), () => {
+    write_file("e.csv", extra_credit_top + "001,Amal,20,2,four\n")
+    expect refusal_of(capped_update) == [
+      `to-points: e.csv, row 3: student 001 has "four" under "Adjustment: extra credit", `
+        + "but the scores give 4.00",
+    ]
+  })
+}
+
 // The platform's rows are in the opposite order to those of scores.csv.
 test "extra credit that was changed in its column is kept, or else its student is named" (
   students: List<(Recording, QuizCell, CreditCell)>,

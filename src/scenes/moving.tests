@@ -1,7 +1,7 @@
 // What a plain run writes and prints.
-import server/scenarios { read_file, run_command }
+import server/scenarios { CommandResult, read_file, run_command }
 import ./courses { CourseFiles, course_of, example, quiz_and_exam }
-import ./machine { lines_of, usual, with_course }
+import ./machine { lines_of, printed_by, refusal_of, usual, with_course }
 
 test "the example's gradebook has earned points first, and then each kind of adjustment"
     with scenarios {
@@ -134,6 +134,42 @@ test "results are kept when attendance outgrows its 5%" with scenarios {
   })
 }
 
+test "the one-point minimum is blamed for a change in either direction" with scenarios {
+  days = List.filled_by(4, day => "D{day + 1},Attendance,1\n")
+  course = course_of("Attendance,10,0\nFinal,90,0\n", days.join("") + "Exam,Final,100\n")
+  with_course(course.with_students("001,Amal,0,0,0,0,70\n002,Omar,1,1,1,1,52\n"), () => {
+    expect refusal_of("old --total 4 --pass 60 --out new")
+      == ["to-points: --total must be at least 5, to give a point to each assignment that counts"]
+    expect printed_by("old --total 20 --pass 60 --out new") == """
+      Moved 2 students to a course of 20 points, of which 12.00 pass.
+
+          weight     now  points  category
+          10.00%  20.00%       4  Attendance
+          90.00%  80.00%      16  Final
+
+      Without adjustments, the standing of 2 students would change. With them, nobody's does.
+
+          id   before       unadjusted   after        why (in points)
+          001  pass 63.00%  fail 56.00%  pass 60.00%  Amal: the one-point minimum and rounding (-1.40)
+          002  fail 56.80%  pass 61.60%  fail 59.95%  Omar: the one-point minimum and rounding (+0.96)
+
+      Check: the one-point minimum takes 4 assignments from 10.00% of the grade to 20.00%. A --total of 40 or more avoids that.
+
+      Saved in new. Teachers should read by-hand.txt there.
+
+      """
+
+    // The advice can't be followed into the same folder.
+    first = read_file("new/gradebook.csv")
+    expect run_command("old --total 40 --pass 60 --out new") == CommandResult {
+      exit_code: 3,
+      stderr: "to-points: new already exists, so choose a new folder for --out\n",
+    }
+
+    expect read_file("new/gradebook.csv") == first
+  })
+}
+
 // The category's weight is unchanged, so the table of weights shows nothing amiss.
 test "a fall that's due to the one-point minimum is pointed out, and isn't just called rounding"
     with scenarios {
@@ -151,6 +187,33 @@ test "a fall that's due to the one-point minimum is pointed out, and isn't just 
     )
 
     expect not run_command("old --total 500 --pass 60 --out other").stdout.contains("Check:")
+  })
+}
+
+test "each file can have its own separator, and Arabic digits" with scenarios {
+  course = CourseFiles {
+    categories: "\u{feff}category;weight;drop\r\nPractice;٠;\r\nQuizzes;١٠٠٪;١\r\n",
+    assignments: "assignment\tcategory\tout of\nQ1\tQuizzes\t10\nQ2\tquizzes\t٣٠\n"
+      + "P\tPractice\t10\nQ3\tQuizzes\t10\n",
+    scores: "ID;Name;P;Q3;Q2;Q1;Result\n001;Rana;٢;٨٫٠;١٥;٥;Pass\n",
+  }
+
+  with_course(course, () => {
+    expect printed_by("old --total 50 --pass 60 --out new") == """
+      Moved 1 student to a course of 50 points, of which 30.00 pass.
+
+           weight      now  points  category
+            0.00%    0.00%       0  Practice
+          100.00%  100.00%      50  Quizzes
+
+      Without adjustments, the standing of 1 student would change. With them, nobody's does.
+
+          id   before       unadjusted   after        why (in points)
+          001  pass 65.00%  fail 56.00%  pass 65.00%  Rana: dropped scores would count again (-4.50)
+
+      Saved in new. Teachers should read by-hand.txt there.
+
+      """
   })
 }
 
