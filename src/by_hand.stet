@@ -1,6 +1,5 @@
 // Writes the policies that the old gradebook applied by itself, and that teachers now have to.
 import ./conversion { Conversion }
-import ./course
 import ./prose { listing }
 import ./standing
 
@@ -75,7 +74,7 @@ fn passing(conversion: Conversion) -> Text? {
 
 fn weights(conversion: Conversion) -> Text? {
   rows: List<List<Text>> =
-    conversion.plan.categories().map(category => [course.plain(category.weight), category.name])
+    conversion.plan.categories().map(category => [prose.plain(category.weight), category.name])
   """
     Weights
     The weights now live in the point values, which are in points.csv. Enter a new

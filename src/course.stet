@@ -1,8 +1,7 @@
 // The current gradebook: its categories, assignments, students and marks.
+import ./prose
 
 pub type Number = Decimal(4)
-
-pub fn plain(number: Number) -> Text { number.text().without_trailing_zeros() }
 
 pub const max_amount: Number = 1_000_000
 
@@ -21,6 +20,15 @@ pub data Category { name: Text, weight: Amount, drops: Size, assignments: List<A
 
 // Work that wasn't handed in is a score of 0.
 pub type Mark = score(Amount) | excused | awaiting
+
+// Returns the mark as a teacher would write it.
+pub fn Mark.written(self) -> Text {
+  match self {
+    :score(score) => prose.plain(score)
+    :excused => "EX"
+    :awaiting => "pending"
+  }
+}
 
 // `is_listed_as_passing` is the result that the current gradebook shows, if it was given.
 pub data Student { id: Text, name: Text, marks: List<Mark>, is_listed_as_passing: Bool? = none }

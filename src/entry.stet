@@ -13,7 +13,7 @@ pub type Unclear = empty_over_score | zero_over_excused | not_a_score
 pub fn parse(cell: Str) -> Entry {
   if cell.is_empty() { return :empty }
   if reading.parse_word(cell) is some(mark) { return :word(mark) }
-  :number(Points.read(sheet.with_ascii_digits(cell)) else fail Unclear.not_a_score)
+  :number(sheet.number_in<Points>(cell) else fail Unclear.not_a_score)
 }
 
 // A score, in an Amount's units, comes to `points`, to the nearest hundredth.

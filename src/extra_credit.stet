@@ -20,7 +20,7 @@ fn lost_credit(file: Str, cell: CreditCell, was: Conversion, now: Conversion) ->
   updated = now.transcripts[cell.student]
   before = was.transcripts.get(cell.student)?.extra_credit() else 0
   after = updated.extra_credit()
-  entered = Points.read(sheet.with_ascii_digits(cell.text))
+  entered = sheet.number_in<Points>(cell.text)
   if entered == before or entered == after { return none }
 
   message = "student {updated.student.id} has \"{cell.text}\" under \"{extra_heading}\", "

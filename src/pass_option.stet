@@ -1,4 +1,5 @@
 // Reads the pass mark that was typed after --pass.
+import ./prose { plain }
 import ./standing { Percent }
 import ./transcript { PassMark }
 
@@ -33,5 +34,3 @@ pub fn Refusal.describe(self, typed: Str) -> Text {
     }
   }
 }
-
-fn plain(percent: Percent) -> Text { percent.text().without_trailing_zeros() }

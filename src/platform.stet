@@ -82,7 +82,7 @@ fn remove_possible_row(edit file: Sheet, id_column: Size, name_column: Size) -> 
 // Scores that were entered out of other points would be scaled back wrongly.
 fn differing_points(file: Sheet, possible: Row, column: Column) -> Problem? {
   cell = possible.cells[column.index]
-  if Points.read(sheet.with_ascii_digits(cell))?.units == 100 * column.worth { return none }
+  if sheet.number_in<Points>(cell)?.units == 100 * column.worth { return none }
 
   file.problem_in(
     possible,

@@ -9,3 +9,5 @@ pub fn listing(headings: [Text], alignments: [Align], rows: [List<Text>]) -> Tex
 }
 
 pub fn paragraphs(parts: [Text]) -> Text { parts.join("\n\n") + "\n" }
+
+pub fn plain<D: Decimal>(number: D) -> Text { number.text().without_trailing_zeros() }

@@ -134,7 +134,7 @@ pub fn parse_word(cell: Str) -> Mark? {
   }
 }
 
-fn parse_amount(cell: Str) -> Amount? { Amount.of(try Number.read(sheet.with_ascii_digits(cell))) }
+fn parse_amount(cell: Str) -> Amount? { Amount.of(try sheet.number_in<Number>(cell)) }
 
 fn parse_out_of(cell: Str) -> OutOf? { OutOf.of(try parse_amount(cell)) }
 

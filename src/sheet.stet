@@ -128,6 +128,9 @@ pub fn Sheet.remove_row_where(edit self, is_wanted: fn(Row) -> Bool) -> Row? {
   @rows.remove(index)
 }
 
+// Reads a cell as points, a score or any other decimal.
+pub fn number_in<D: Decimal>(cell: Str) -> D? { D.read(with_ascii_digits(cell)) }
+
 // Rewrites Arabic digits and the Arabic decimal and percent signs in ASCII.
 pub fn with_ascii_digits(cell: Str) -> Text {
   var ascii = ""

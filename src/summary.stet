@@ -1,6 +1,5 @@
 // Writes what the command prints: how well the points fit, and whose standing would change.
 import ./conversion { Conversion }
-import ./course
 import ./fraction { Fraction }
 import ./plan { Plan }
 import ./prose { listing }
@@ -90,7 +89,7 @@ fn bent_weights(conversion: Conversion) -> Text? {
 fn odd_weights(plan: Plan) -> Text? {
   whole = plan.whole_weight()
   if whole == 100 { return none }
-  "Check: the weights add up to {course.plain(whole)}, not 100, so they were taken as proportions."
+  "Check: the weights add up to {prose.plain(whole)}, not 100, so they were taken as proportions."
 }
 
 fn extra_credit(conversion: Conversion) -> Text? {
@@ -100,7 +99,7 @@ fn extra_credit(conversion: Conversion) -> Text? {
     for assignment in assignments {
       :score(score) = each.student.mark(assignment) else continue
       if score <= assignment.out_of { continue }
-      shown = "{course.plain(score)} of {course.plain(assignment.out_of)}"
+      shown = "{prose.plain(score)} of {prose.plain(assignment.out_of)}"
       rows.push([each.student.id, shown, assignment.name])
     }
   }

@@ -4,6 +4,7 @@ import ./conversion { Conversion }
 import ./course { Mark, adjustment_prefix }
 import ./lines { Adjustment, Basis, Kind, Line, Points }
 import ./plan { Plan }
+import ./prose
 import ./standing { Standing }
 import ./transcript { Transcript, keeps_result, total_by_labels }
 
@@ -160,7 +161,7 @@ pub fn points(conversion: Conversion) -> Text {
   var rows: List<List<Text>> = [["assignment", "category", "was out of", "points"]]
   for section in conversion.plan.sections {
     for index, assignment in section.category.assignments {
-      out_of = course.plain(assignment.out_of)
+      out_of = prose.plain(assignment.out_of)
       rows.push([assignment.name, section.category.name, out_of, "{section.points[index]}"])
     }
   }
@@ -184,11 +185,7 @@ pub fn scores(conversion: Conversion) -> Text {
 }
 
 fn mark_cell(mark: Mark) -> Text {
-  match mark {
-    :score(score) => course.plain(score)
-    :excused => "EX"
-    :awaiting => ""
-  }
+  if mark is :awaiting { "" } else { mark.written() }
 }
 
 pub fn standings(conversion: Conversion) -> Text {

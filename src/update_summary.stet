@@ -40,20 +40,12 @@ fn changed_marks(was: Conversion, now: Conversion) -> Text? {
       old_mark = recorded.student.mark(assignment)
       mark = now.transcripts[index].student.mark(assignment)
       if mark == old_mark or is_new_score(old_mark, mark) { continue }
-      rows.push([recorded.student.id, shown(old_mark), shown(mark), assignment.name])
+      rows.push([recorded.student.id, old_mark.written(), mark.written(), assignment.name])
     }
   }
 
   if rows.is_empty() { return none }
   "These marks changed.\n\n{listing(["id", "was", "now", "assignment"], [], rows)}"
-}
-
-fn shown(mark: Mark) -> Text {
-  match mark {
-    :score(score) => course.plain(score)
-    :excused => "EX"
-    :awaiting => "pending"
-  }
 }
 
 // A comparison's `before` is the weighted grade, before the move into points.

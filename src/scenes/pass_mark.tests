@@ -1,6 +1,7 @@
 // How --pass is understood.
 import server/scenarios { CommandResult, read_file, run_command }
 import ../course { Number }
+import ../prose
 import ../transcript { PassMark }
 import ./courses { quiz_and_exam }
 import ./machine { with_course }
@@ -76,7 +77,7 @@ test "however a pass mark is written, it's used as it was meant or else refused"
   (typed, is_clear) = each(
     ("{meant}%", true),
     ("{meant}", meant == 0 or meant > 1),
-    (course.plain(Number.units(meant.units)), meant == 0),  // As a fraction of 1.
+    (prose.plain(Number.units(meant.units)), meant == 0),  // As a fraction of 1.
   )
 
   with_course(three_students, () => {
