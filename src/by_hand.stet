@@ -100,8 +100,8 @@ fn awaiting(conversion: Conversion) -> Text? {
     for index, assignment in section.category.assignments {
       for each in conversion.transcripts {
         line = each.sections[part][index]
-        if line.adjustment?.kind != :awaiting { continue }
-        rows.push([assignment.name, each.student.id, "{line.adjusted_points()}", each.student.name])
+        if line.stand_in?.kind != :awaiting { continue }
+        rows.push([assignment.name, each.student.id, "{line.stand_in_points()}", each.student.name])
       }
     }
   }

@@ -36,6 +36,3 @@ pub data Student { id: Text, name: Text, marks: List<Mark>, is_listed_as_passing
 pub fn Student.mark(self, assignment: Assignment) -> Mark { @marks[assignment.position] }
 
 pub data Course { categories: List<Category>, students: List<Student> }
-
-// The new gradebook's columns for adjustments begin with this, so an assignment's name may not.
-pub const adjustment_prefix = "Adjustment:"

@@ -1,9 +1,9 @@
 // Checks the platform's extra credit column. It can't say which score an amount is for, so it never
 // changes a mark, and an update would lose what a teacher entered only there.
+import ./adjustment { Kind }
 import ./conversion { Conversion }
 import ./lines { Points }
 import ./sheet { Problem }
-import ./tables { extra_heading }
 
 // `student` is an index into the updated students, and `row` is the number that a spreadsheet
 // shows.
@@ -18,13 +18,14 @@ fn lost_credit(file: Str, cell: CreditCell, was: Conversion, now: Conversion) ->
   if cell.text.is_empty() { return none }
 
   updated = now.transcripts[cell.student]
-  before = was.transcripts.get(cell.student)?.extra_credit() else 0
-  after = updated.extra_credit()
+  before = was.transcripts.get(cell.student)?.adjusted(:extra_credit) else 0
+  after = updated.adjusted(:extra_credit)
   entered = sheet.number_in<Points>(cell.text)
   if entered == before or entered == after { return none }
 
-  message = "student {updated.student.id} has \"{cell.text}\" under \"{extra_heading}\", "
-    + "but the scores give {after}; put a score's whole points in its own cell, "
-    + "or to lower one to full marks, change it in scores.csv"
+  message =
+    "student {updated.student.id} has \"{cell.text}\" under \"{Kind.extra_credit.heading()}\", "
+      + "but the scores give {after}; put a score's whole points in its own cell, "
+      + "or to lower one to full marks, change it in scores.csv"
   Problem { file, row: cell.row, message }
 }

@@ -4,7 +4,7 @@ const quiz = Assignment { name: "Quiz", out_of: 30, position: 0 }
 fn points_for(mark: Mark, is_dropped: Bool = false) -> (Points?, Kind?, Points) {
   rate = Rate { basis: :category_average, value: Fraction(1, 3) }
   line = convert(quiz, 50, mark, is_dropped, rate)
-  (line.earned, line.adjustment?.kind, line.adjusted_points())
+  (line.earned, line.stand_in?.kind, line.stand_in_points())
 }
 
 test "a score keeps its percentage, to the nearest hundredth of a point" {

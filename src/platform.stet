@@ -1,11 +1,12 @@
 // Finds the course's assignments in the platform's gradebook, and checks what they're worth there.
 import unicode
+import ./adjustment { Kind }
 import ./course { Assignment }
 import ./lines { Points }
 import ./names { Names }
 import ./plan { Plan, Worth }
 import ./sheet { Problem, Row, Sheet }
-import ./tables { extra_heading, possible_label }
+import ./tables { possible_label }
 
 // `index` is where this assignment's cell is in each row.
 pub data Column { index: Size, assignment: Assignment, worth: Worth }
@@ -22,7 +23,7 @@ pub data Gradebook {
 
 pub fn read(take file: Sheet, plan: Plan, caps_scores: Bool) -> Gradebook {
   (id_column, name_column) = (file.column("id"), file.column("name"))
-  extra_column = file.find_column(extra_heading)
+  extra_column = file.find_column(Kind.extra_credit.heading())
   columns = find_columns(file, plan, caps_scores)
 
   possible = remove_possible_row(edit file, id_column, name_column)
@@ -38,7 +39,7 @@ pub fn read(take file: Sheet, plan: Plan, caps_scores: Bool) -> Gradebook {
 fn find_columns(file: Sheet, plan: Plan, caps_scores: Bool) -> List<Column> {
   assignments = plan.assignments()
   names = Names(assignments.map(assignment => assignment.name))
-  others: List<Text> = ["id", "name"] + tables.adjustment_headings(caps_scores)
+  others: List<Text> = ["id", "name"] + adjustment.columns(caps_scores).map(kind => kind.heading())
   other_columns = others.filter_map(heading => file.find_column(heading))
 
   var found = Map<Size, Size>(), problems = List<Problem>()
@@ -46,7 +47,7 @@ fn find_columns(file: Sheet, plan: Plan, caps_scores: Bool) -> List<Column> {
     if other_columns.has(index) { continue }
     match names.matching(heading) {
       [] if heading.is_empty() => file.check_unnamed_column(index)
-      [] if file.find_column(extra_heading) == index => problems.push(
+      [] if file.find_column(Kind.extra_credit.heading()) == index => problems.push(
         file.problem("\"{heading}\" needs --cap-scores; give that option to every update")
       )
       [] => problems.push(file.problem("\"{heading}\" isn't a listed assignment"))

@@ -1,6 +1,7 @@
 // Builds a course from its three sheets. It refuses what it would have to guess at, since a wrong
 // guess could change somebody's result.
 import unicode
+import ./adjustment
 import ./course { Amount, Assignment, Category, Course, Mark, Number, OutOf, Student }
 import ./sheet { Row, Sheet }
 
@@ -70,7 +71,7 @@ fn read_assignments(assignments: Sheet, category_keys: [Text]) -> List<List<Assi
 
 fn is_reserved(name: Str) -> Bool {
   key = unicode.name_key(name)
-  student_columns.has(key) or key.starts_with(unicode.name_key(course.adjustment_prefix))
+  student_columns.has(key) or key.starts_with(unicode.name_key(adjustment.heading_prefix))
 }
 
 fn read_students(scores: Sheet, assignments: Sheet) -> List<Student> {

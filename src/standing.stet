@@ -1,7 +1,8 @@
 // Compares a student's standing before and after the move, and says why it would have changed.
+import ./adjustment { Kind }
 import ./conversion { Conversion }
 import ./fraction { Fraction }
-import ./lines { Kind, Points }
+import ./lines { Points }
 import ./transcript { PassMark, Transcript }
 
 pub type Percent = Decimal(2)
@@ -56,13 +57,21 @@ fn of_share(conversion: Conversion, share: Fraction) -> Standing {
   Standing { percent: percent_of(share), outcome: if passes { :passing } else { :failing } }
 }
 
-table cause(kind: Kind) -> Str {
-  :excused  => "excused work would count as zero"
-  :awaiting => "work awaiting a grade would count as zero"
-  :dropped  => "dropped scores would count again"
+// A correction undoes part of the rounding, so it has no cause of its own.
+table cause_of(kind: Kind) -> Str? {
+  :excused      => "excused work would count as zero"
+  :awaiting     => "work awaiting a grade would count as zero"
+  :dropped      => "dropped scores would count again"
+  :extra_credit => "extra credit would be cut off"
+  :correction   => none
 }
 
 data Difference { cause: Text, points: Points }
+
+// What a student would lose without this kind of adjustment, apart from rounding.
+spec fn lost_units(student: Transcript, kind: Kind) -> Int {
+  if kind is :correction { 0 } else { student.adjusted_units(kind) }
+}
 
 // Lists what separates the student's earned points from their current grade.
 fn differences(conversion: Conversion, student: Transcript, grade: Fraction) -> List<Difference> {
@@ -72,17 +81,11 @@ fn differences(conversion: Conversion, student: Transcript, grade: Fraction) -> 
   var found = List<Difference>()
   for at, kind in Kind.all {
     invariant found.sum(each => each.points.units)
-      == -Kind.all[..at].sum(done => student.adjusted_units(done))
+      == -Kind.all[..at].sum(done => lost_units(student, done))
 
+    cause = cause_of(kind) else continue
     points = student.adjusted(kind)
-    if points != 0 {
-      found.push(Difference { cause: cause(kind), points: -points })
-    }
-  }
-
-  cut = student.extra_credit()
-  if cut != 0 {
-    found.push(Difference { cause: "extra credit would be cut off", points: -cut })
+    if points != 0 { found.push(Difference { cause, points: -points }) }
   }
 
   proof transcript.total_by_labels(student)

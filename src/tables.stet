@@ -1,27 +1,15 @@
 // Writes the new gradebook and the tables that explain it, as CSV.
 import csv
+import ./adjustment { Kind }
 import ./conversion { Conversion }
-import ./course { Mark, adjustment_prefix }
-import ./lines { Adjustment, Basis, Kind, Line, Points }
+import ./course { Mark }
+import ./lines { Basis, Line, Points }
 import ./plan { Plan }
 import ./prose
 import ./standing { Standing }
 import ./transcript { Transcript, keeps_result, total_by_labels }
 
-const extra_label = "extra credit"
-const correction_label = "keeps pass or fail"
-
 pub const possible_label = "Points possible"
-pub const extra_heading: Text = heading_for(extra_label)
-
-fn heading_for(label: Str) -> Text { "{adjustment_prefix} {label}" }
-
-pub fn adjustment_headings(caps_scores: Bool) -> List<Text> {
-  var labels = Kind.all.map(kind => kind.label)
-  if caps_scores { labels.push(extra_label) }
-  labels.push(correction_label)
-  labels.map(heading_for)
-}
 
 // The byte-order mark makes Excel read Arabic names correctly.
 fn as_csv(rows: [List<Text>]) -> Text {
@@ -46,8 +34,8 @@ spec fn added_up(cells: [Text]) -> Int { cells.sum(cell => Points.read(cell)?.un
 spec fn shows_each_amount(cells: [Text], transcript: Transcript, caps_scores: Bool) -> Bool {
   cells.map(cell => Points.read(cell))
     == transcript.sections.flat_map(section => section.map(line => line.earned))
-      + Kind.all.map(kind => some(transcript.adjusted(kind)))
-      + (if caps_scores { [some(transcript.extra_credit())] } else { [] })
+      + [Kind.excused, :awaiting, :dropped].map(kind => some(transcript.adjusted(kind)))
+      + (if caps_scores { [some(transcript.adjusted(:extra_credit))] } else { [] })
       + [some(transcript.correction)]
 }
 
@@ -76,9 +64,9 @@ fn gradebook_rows(conversion: Conversion) -> List<List<Text>> {
     header += section.category.assignments.map(assignment => assignment.name)
   }
 
-  labels = adjustment_headings(conversion.caps_scores)
-  header += labels
-  [header, possible_row(conversion.plan, labels.size)]
+  kinds = adjustment.columns(conversion.caps_scores)
+  header += kinds.map(kind => kind.heading())
+  [header, possible_row(conversion.plan, kinds.size)]
     + conversion.transcripts.map(each => gradebook_row(each, conversion.caps_scores))
 }
 
@@ -128,14 +116,16 @@ fn earned_cells(transcript: Transcript) -> List<Text> {
 
 fn adjustment_cells(transcript: Transcript, caps_scores: Bool) -> List<Text> {
   proved require caps_scores or transcript.extra_units() == 0
-  claim added_up(result)
-    == Kind.all.sum(kind => transcript.adjusted_units(kind))
-      + transcript.extra_units()
-      + transcript.correction.units
+  claim added_up(result) == Kind.all.sum(kind => transcript.adjusted_units(kind))
 
-  var amounts = Kind.all.map(kind => transcript.adjusted(kind))
-  if caps_scores { amounts.push(transcript.extra_credit()) }
-  amounts.push(transcript.correction)
+  kinds = adjustment.columns(caps_scores)
+  prove kinds.sum(kind => transcript.adjusted_units(kind))
+      == Kind.all.sum(kind => transcript.adjusted_units(kind)) by {
+    cases caps_scores
+  }
+
+  amounts = kinds.map(kind => transcript.adjusted(kind))
+  prove amounts.sum(points => points.units) == kinds.sum(kind => transcript.adjusted_units(kind))
   cells = amounts.map(points => as_cell(points))
   prove added_up(cells) == amounts.sum(points => points.units)
   cells
@@ -219,27 +209,44 @@ fn standing_cells(stage: Standing) -> List<Text> {
 pub fn adjustments(conversion: Conversion) -> Text {
   var rows: List<List<Text>> = [["id", "name", "adjustment", "assignment", "points", "reason"]]
   for each in conversion.transcripts {
-    (id, name) = (each.student.id, each.student.name)
     for section in each.sections {
       for line in section {
-        title = line.assignment.name
-        if line.adjustment is some(adjustment) {
-          points = "{adjustment.points}"
-          rows.push([id, name, adjustment.kind.label, title, points, reason(line, adjustment)])
-        }
-
-        if line.extra_credit != 0 {
-          rows.push([id, name, extra_label, title, "{line.extra_credit}", extra_reason(line)])
+        for kind in Kind.all {
+          reason = reason_for(line, kind) else continue
+          rows.push(
+            adjustment_row(each, kind, line.assignment.name, line.adjusted_for(kind), reason)
+          )
         }
       }
     }
 
     if each.correction != 0 {
-      rows.push([id, name, correction_label, "", "{each.correction}", correction_reason(each)])
+      rows.push(adjustment_row(each, :correction, "", each.correction, correction_reason(each)))
     }
   }
 
   as_csv(rows)
+}
+
+fn adjustment_row(
+  transcript: Transcript,
+  kind: Kind,
+  assignment: Str,
+  amount: Points,
+  take reason: Text,
+) -> List<Text> {
+  [transcript.student.id, transcript.student.name, kind.label, assignment, "{amount}", reason]
+}
+
+// Returns none if the line has no adjustment of this kind.
+fn reason_for(line: Line, kind: Kind) -> Text? {
+  match kind {
+    :excused => stand_in_reason(line, kind, "credited at")
+    :awaiting => stand_in_reason(line, kind, "held until it's graded at")
+    :dropped => stand_in_reason(line, kind, "raised to")
+    :extra_credit => extra_reason(line)
+    :correction => none
+  }
 }
 
 table basis_words(basis: Basis) -> Str {
@@ -248,18 +255,17 @@ table basis_words(basis: Basis) -> Str {
   :pass_mark        => "the pass mark"
 }
 
-fn reason(line: Line, adjustment: Adjustment) -> Text {
-  action = match adjustment.kind {
-    :excused => "credited at"
-    :awaiting => "held until it's graded at"
-    :dropped => "raised to"
-  }
+fn stand_in_reason(line: Line, kind: Kind, action: Str) -> Text? {
+  stand_in = try line.stand_in
+  if stand_in.kind != kind { return none }
 
-  percent = standing.percent_of(adjustment.rate.value)
-  "{action} {percent}% of {line.worth.with_noun("point", "points")}: {basis_words(adjustment.rate.basis)}"
+  percent = standing.percent_of(stand_in.rate.value)
+  "{action} {percent}% of {line.worth.with_noun("point", "points")}: {basis_words(stand_in.rate.basis)}"
 }
 
-fn extra_reason(line: Line) -> Text {
+fn extra_reason(line: Line) -> Text? {
+  if line.extra_credit == 0 { return none }
+
   earned = line.earned_points() + line.extra_credit
   "earned {earned} of {line.worth.with_noun("point", "points")}: this is the part above full marks"
 }

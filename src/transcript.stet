@@ -1,7 +1,8 @@
 // Moves one student's marks into points, and keeps their pass or fail.
+import ./adjustment { Kind }
 import ./course { Student }
 import ./fraction { Fraction, Ratio }
-import ./lines { Kind, Line, Points, Rate }
+import ./lines { Line, Points, Rate }
 import ./plan { Plan, Section, Total }
 import ./weighted { CategoryGrade }
 
@@ -26,13 +27,8 @@ pub fn Transcript.earned(self) -> Points {
 pub fn Transcript.adjusted(self, kind: Kind) -> Points {
   claim result.units == @adjusted_units(kind)
 
+  if kind is :correction { return @correction }
   @sections.sum(section => section.sum(line => line.adjusted_for(kind)))
-}
-
-pub fn Transcript.extra_credit(self) -> Points {
-  claim result.units == @extra_units()
-
-  @sections.sum(section => section.sum(line => line.extra_credit))
 }
 
 pub spec fn Transcript.earned_units(self) -> Int {
@@ -40,7 +36,12 @@ pub spec fn Transcript.earned_units(self) -> Int {
 }
 
 pub spec fn Transcript.adjusted_units(self, kind: Kind) -> Int {
-  @sections.sum(section => section.sum(line => line.adjusted_for(kind).units))
+  match kind {
+    :excused | :awaiting | :dropped =>
+      @sections.sum(section => section.sum(line => line.adjusted_for(kind).units))
+    :extra_credit => @extra_units()
+    :correction => @correction.units
+  }
 }
 
 pub spec fn Transcript.extra_units(self) -> Int {
@@ -50,10 +51,7 @@ pub spec fn Transcript.extra_units(self) -> Int {
 // Every point in the total was earned, or else is under exactly one label.
 pub proof fn total_by_labels(found: Transcript) {
   claim found.total_units()
-    == found.earned_units()
-      + Kind.all.sum(kind => found.adjusted_units(kind))
-      + found.extra_units()
-      + found.correction.units
+    == found.earned_units() + Kind.all.sum(kind => found.adjusted_units(kind))
 
   prove every section in found.sections {
     section.sum(line => line.total_units())
@@ -83,7 +81,7 @@ fn points_in(sections: [List<Line>]) -> Points {
   claim result.units == units_in(sections)
 
   sections.sum(section => {
-    section.sum(line => line.earned_points() + line.adjusted_points() + line.extra_credit)
+    section.sum(line => line.earned_points() + line.stand_in_points() + line.extra_credit)
   })
 }
 

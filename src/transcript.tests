@@ -61,10 +61,10 @@ test "the largest scores and total don't overflow" {
 test "a cap leaves the top-up of a dropped score that's above full marks" {
   categories = categories_of([(100, 1, [10, 10, 10])])
   whole = moved(categories, [:score(11), :score(12), :score(12)], 20)
-  expect (whole.earned(), whole.adjusted(:dropped), whole.extra_credit()) == (23.3, 0.7, 0)
+  expect (whole.earned(), whole.adjusted(:dropped), whole.adjusted(:extra_credit)) == (23.3, 0.7, 0)
 
   found = whole.capped()
-  expect (found.earned(), found.adjusted(:dropped), found.extra_credit()) == (20, 0.7, 3.3)
+  expect (found.earned(), found.adjusted(:dropped), found.adjusted(:extra_credit)) == (20, 0.7, 3.3)
   expect found.total() == 24
 }
 
