@@ -10,14 +10,16 @@ import ./by_hand
 import ./conversion { Conversion, DifferingResult, ResultsDiffer }
 import ./course { Course }
 import ./extra_credit
+import ./gradebook
+import ./next_scores
 import ./pass_option
 import ./plan { Total, TotalTooSmall }
 import ./platform
 import ./reading
+import ./reports
 import ./sheet { Problem, Problems }
 import ./standing
 import ./summary
-import ./tables
 import ./transcript { PassMark }
 import ./update { Updated }
 import ./update_summary
@@ -85,7 +87,7 @@ fn updated(recorded: Recorded, was: Conversion, file: cli.File) -> Results {
   next_gradebook: List<(Text, List<u8>)> = [
     ("categories.csv", recorded.categories_file),
     ("assignments.csv", recorded.assignments_file),
-    ("scores.csv", tables.scores(now).into_bytes()),
+    ("scores.csv", next_scores.text(now).into_bytes()),
   ]
 
   Results { summary: update_summary.of(was, now), converted: now, next_gradebook }
@@ -96,10 +98,10 @@ fn save(out: Path, results: Results) {
   converted = results.converted
   options = system.TreeOptions { max_total_bytes: Size.largest(), allow_empty_target: true }
   file_trees.save_tree_with(out, options, tree => {
-    tree.add_file("gradebook.csv", add => add(tables.gradebook(converted)))
-    tree.add_file("points.csv", add => add(tables.points(converted)))
-    tree.add_file("adjustments.csv", add => add(tables.adjustments(converted)))
-    tree.add_file("standings.csv", add => add(tables.standings(converted)))
+    tree.add_file("gradebook.csv", add => add(gradebook.text(converted)))
+    tree.add_file("points.csv", add => add(reports.points(converted)))
+    tree.add_file("adjustments.csv", add => add(reports.adjustments(converted)))
+    tree.add_file("standings.csv", add => add(reports.standings(converted)))
     tree.add_file("by-hand.txt", add => add(by_hand.policies(converted)))
     for (name, contents) in results.next_gradebook { tree.add_file(name, add => add(contents)) }
   })

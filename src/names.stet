@@ -1,6 +1,6 @@
 // Finds the recorded ids or assignments that a name in the platform's gradebook could stand for.
 import unicode
-import ./tables
+import ./table_format
 
 // A name's key as it was recorded, and as gradebook.csv has it.
 data Spelling { index: Size, recorded: Text, written: Text }
@@ -11,7 +11,7 @@ pub fn Names.new(names: [Text]) -> Names {
   var by_bare_key = Map<Text, List<Spelling>>()
   for index, name in names {
     recorded = unicode.name_key(name)
-    written = unicode.name_key(tables.as_written(name))
+    written = unicode.name_key(table_format.as_written(name))
     by_bare_key.get_or_insert(bare(recorded), []).push(Spelling { index, recorded, written })
   }
 

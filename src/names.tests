@@ -23,5 +23,5 @@ test "an apostrophe can be in front of a line break" {
 
 test "any name matches itself, as recorded and as written" (name: Text) {
   names = Names([name])
-  expect names.matching(name) == [0] and names.matching(tables.as_written(name)) == [0]
+  expect names.matching(name) == [0] and names.matching(table_format.as_written(name)) == [0]
 }

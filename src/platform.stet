@@ -6,7 +6,7 @@ import ./lines { Points }
 import ./names { Names }
 import ./plan { Plan, Worth }
 import ./sheet { Problem, Row, Sheet }
-import ./tables { possible_label }
+import ./table_format { possible_label }
 
 // `index` is where this assignment's cell is in each row.
 pub data Column { index: Size, assignment: Assignment, worth: Worth }

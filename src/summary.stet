@@ -3,8 +3,8 @@ import ./conversion { Conversion }
 import ./fraction { Fraction }
 import ./plan { Plan }
 import ./prose { listing }
+import ./table_format
 import ./standing { Comparison, Standing, percent_of }
-import ./tables
 
 pub fn of(conversion: Conversion) -> Text {
   students = conversion.transcripts.size.with_noun("student", "students")
@@ -128,6 +128,6 @@ fn added_apostrophes(conversion: Conversion) -> Text? {
 }
 
 fn row_if_altered(kind: Str, cell: Str) -> List<Text>? {
-  written = tables.as_written(cell)
+  written = table_format.as_written(cell)
   if written == cell { none } else { [kind, written] }
 }
