@@ -9,19 +9,17 @@ import system
 import ./by_hand
 import ./conversion { Conversion, DifferingResult, ResultsDiffer }
 import ./course { Course }
-import ./extra_credit
 import ./gradebook
 import ./next_scores
 import ./pass_option
 import ./plan { Total, TotalTooSmall }
-import ./platform
 import ./reading
 import ./reports
 import ./sheet { Problem, Problems }
 import ./standing
 import ./summary
 import ./transcript { PassMark }
-import ./update { Updated }
+import ./update
 import ./update_summary
 
 // Moves a weighted gradebook into points, without changing anyone's pass or fail.
@@ -65,32 +63,16 @@ fn read_recorded(folder: Path) -> Recorded {
 fn work_out(options: Options, pass_mark: PassMark) -> Results {
   recorded = read_recorded(options.gradebook.path())
   converted = conversion.convert(recorded.course, options.total, pass_mark, options.cap_scores)
-  if options.update is some(file) { return updated(recorded, converted, file) }
+  file = options.update else return Results { summary: summary.of(converted), converted }
 
-  Results { summary: summary.of(converted), converted }
-}
-
-fn updated(recorded: Recorded, was: Conversion, file: cli.File) -> Results {
-  Updated { students, credit_cells } = update.apply(
-    recorded.course.students,
-    platform.read(sheet.read(file.text(), io.read(file.path()), "id"), was.plan, was.caps_scores),
-  )
-
-  now = conversion.convert(
-    Course { ..recorded.course, students },
-    was.plan.total,
-    was.pass_mark,
-    was.caps_scores,
-  )
-  extra_credit.check(file.text(), credit_cells, was, now)
-
+  updated = update.apply(converted, sheet.read(file.text(), io.read(file.path()), "id"))
   next_gradebook: List<(Text, List<u8>)> = [
     ("categories.csv", recorded.categories_file),
     ("assignments.csv", recorded.assignments_file),
-    ("scores.csv", next_scores.text(now).into_bytes()),
+    ("scores.csv", next_scores.text(updated.now).into_bytes()),
   ]
 
-  Results { summary: update_summary.of(was, now), converted: now, next_gradebook }
+  Results { summary: update_summary.of(updated), converted: updated.now, next_gradebook }
 }
 
 // The folder appears whole or not at all, and never replaces one that teachers may have edited.

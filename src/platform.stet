@@ -1,4 +1,5 @@
-// Finds the course's assignments in the platform's gradebook, and checks what they're worth there.
+// Finds the course's assignments in the file that the platform exported, and checks what they're
+// worth there.
 import unicode
 import ./adjustment { Kind }
 import ./course { Assignment }
@@ -12,7 +13,7 @@ import ./table_format { possible_label }
 pub data Column { index: Size, assignment: Assignment, worth: Worth }
 
 // `students` has only the students' rows. `columns` is in gradebook.csv's order.
-pub data Gradebook {
+pub data Export {
   students: Sheet,
   id_column: Size,
   name_column: Size,
@@ -21,10 +22,10 @@ pub data Gradebook {
   caps_scores: Bool,
 }
 
-pub fn read(take file: Sheet, plan: Plan, caps_scores: Bool) -> Gradebook {
+pub fn read(take file: Sheet, plan: Plan, caps_scores: Bool) -> Export {
   (id_column, name_column) = (file.column("id"), file.column("name"))
-  extra_column = file.find_column(Kind.extra_credit.heading())
-  columns = find_columns(file, plan, caps_scores)
+  adjustments = adjustment_columns(file)
+  columns = find_columns(file, plan, [id_column, name_column], adjustments, caps_scores)
 
   possible = remove_possible_row(edit file, id_column, name_column)
     else fail file.problem("there's no \"{possible_label}\" row, with that name and no id")
@@ -33,21 +34,32 @@ pub fn read(take file: Sheet, plan: Plan, caps_scores: Bool) -> Gradebook {
   }
 
   sheet.refuse_any(columns.filter_map(column => differing_points(file, possible, column)))
-  Gradebook { students: file, id_column, name_column, extra_column, columns, caps_scores }
+  extra_column = adjustments.get(:extra_credit)
+  Export { students: file, id_column, name_column, extra_column, columns, caps_scores }
 }
 
-fn find_columns(file: Sheet, plan: Plan, caps_scores: Bool) -> List<Column> {
+fn adjustment_columns(file: Sheet) -> Map<Kind, Size> {
+  Map.of_pairs(Kind.all.filter_map(kind => (kind, try file.find_column(kind.heading()))))
+}
+
+fn find_columns(
+  file: Sheet,
+  plan: Plan,
+  student_columns: [Size],
+  adjustments: Map<Kind, Size>,
+  caps_scores: Bool,
+) -> List<Column> {
   assignments = plan.assignments()
   names = Names(assignments.map(assignment => assignment.name))
-  others: List<Text> = ["id", "name"] + adjustment.columns(caps_scores).map(kind => kind.heading())
-  other_columns = others.filter_map(heading => file.find_column(heading))
+  other_columns =
+    student_columns + adjustment.columns(caps_scores).filter_map(kind => adjustments.get(kind))
 
   var found = Map<Size, Size>(), problems = List<Problem>()
   for index, heading in file.headings {
     if other_columns.has(index) { continue }
     match names.matching(heading) {
       [] if heading.is_empty() => file.check_unnamed_column(index)
-      [] if file.find_column(Kind.extra_credit.heading()) == index => problems.push(
+      [] if adjustments.get(:extra_credit) == index => problems.push(
         file.problem("\"{heading}\" needs --cap-scores; give that option to every update")
       )
       [] => problems.push(file.problem("\"{heading}\" isn't a listed assignment"))

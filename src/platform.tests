@@ -2,23 +2,22 @@ import ./course { Category }
 import ./samples { problems_from }
 
 // The two assignments are worth 4 and 6 points.
-fn gradebook_from(text: Str, first: Str = "@Q", second: Str = "Exam") -> Gradebook {
+fn export_from(text: Str, first: Str = "@Q", second: Str = "Exam") -> Export {
   assignments: List<Assignment> = [
     Assignment { name: first, out_of: 40, position: 0 },
     Assignment { name: second, out_of: 60, position: 1 },
   ]
 
   category = Category { name: "Work", weight: 100, drops: 0, assignments }
-  points = plan.make([category], 10) catch _ { panic("ten points are enough") }
-  read(sheet.read("e", text, "id"), points, caps_scores: false)
+  read(sheet.read("e", text, "id"), plan.make([category], 10), caps_scores: false)
 }
 
 fn problems_with(text: Str, first: Str = "@Q", second: Str = "Exam") -> List<Text> {
-  problems_from(() => { _ = gradebook_from(text, first, second) })
+  problems_from(() => { _ = export_from(text, first, second) })
 }
 
 test "columns and rows come in any order, and the adjustments are ignored" {
-  found = gradebook_from(
+  found = export_from(
     "EXAM,adjustment: dropped score,Name,,'@q,ID\n5,?,Points possible,,3,a\n٦,,points possible,,4.00,\n"
   )
   expect (found.id_column, found.name_column) == (5, 2)

@@ -1,5 +1,7 @@
 // Builds small courses and students for the tests, and reads refusals.
+import ./conversion { ResultsDiffer }
 import ./course { Amount, Assignment, Category, Mark, OutOf, Student }
+import ./plan { TotalTooSmall }
 import ./sheet { Problem, Problems }
 
 // Each row is a category's weight, its drops, and what each of its assignments is out of. The
@@ -22,11 +24,14 @@ pub fn categories_of(rows: [(Amount, Size, List<OutOf>)]) -> List<Category> {
 pub fn student_with(marks: [Mark]) -> Student { Student { id: "1", name: "Amal", marks } }
 
 // Returns a line for each mistake that `attempt` finds in a file.
-pub fn problems_from(attempt: fn() fails Problem | Problems) -> List<Text> {
+pub fn problems_from(
+  attempt: fn() fails Problem | Problems | TotalTooSmall | ResultsDiffer,
+) -> List<Text> {
   attempt() catch e {
     return match e {
       Problem(problem) => [problem.describe()]
       Problems(problems) => problems.all.map(problem => problem.describe())
+      TotalTooSmall(_) | ResultsDiffer(_) => panic("the test's course can be converted")
     }
   }
 

@@ -1,4 +1,3 @@
-import ./plan
 import ./samples { categories_of, problems_from }
 
 const amal = Student { id: "001", name: "Amal", marks: [:score(9), :awaiting] }
@@ -7,11 +6,9 @@ const omar = Student { id: "@omar", name: "Omar", marks: [:excused, :score(5.001
 // A1 and A2 were out of 10, and are worth 5 points each.
 fn updated(recorded: [Student], rows: Str) -> List<Student> {
   file = sheet.read("e", "id,name,A1,A2\n,Points possible,5,5\n{rows}", "id")
-  points = plan.make(categories_of([(100, 0, [10, 10])]), 10) catch _ {
-    panic("ten points are enough")
-  }
-
-  apply(recorded, platform.read(file, points, caps_scores: false)).students
+  course = Course { categories: categories_of([(100, 0, [10, 10])]), students: recorded }
+  was = conversion.convert(course, 10, 60, caps_scores: false)
+  apply(was, file).now.transcripts.map(each => each.student)
 }
 
 fn problems_with(recorded: [Student], rows: Str) -> List<Text> {

@@ -1,26 +1,25 @@
 // Writes what an update prints: which marks and standings changed.
-import ./conversion { Conversion }
 import ./course { Mark }
 import ./prose { listing }
 import ./standing
 import ./summary { in_words }
+import ./update { Update }
 
-// `now` has the students of `was` in the same order, and then any new ones.
-pub fn of(was: Conversion, now: Conversion) -> Text {
-  students = now.transcripts.size.with_noun("student", "students")
-  scores = count_new_scores(was, now).with_noun("new score", "new scores")
+pub fn of(update: Update) -> Text {
+  students = update.now.transcripts.size.with_noun("student", "students")
+  scores = count_new_scores(update).with_noun("new score", "new scores")
   opening: Text = "Updated {students}, with {scores}."
-  changes = [changed_marks(was, now), changed_standings(was, now)].filter_map(each => each)
-  prose.paragraphs([opening] + changes + summary.warnings(now))
+  changes = [changed_marks(update), changed_standings(update)].filter_map(each => each)
+  prose.paragraphs([opening] + changes + summary.warnings(update.now))
 }
 
 fn is_new_score(was: Mark, now: Mark) -> Bool { was is :awaiting and now is :score(_) }
 
-fn count_new_scores(was: Conversion, now: Conversion) -> Int {
+fn count_new_scores(update: Update) -> Int {
   var count = 0
-  for index, each in now.transcripts {
+  for place, each in update.now.transcripts {
     for position, mark in each.student.marks {
-      old_mark = match was.transcripts.get(index) {
+      old_mark = match update.earlier(place) {
         some(recorded) => recorded.student.marks[position]
         none => Mark.awaiting
       }
@@ -32,13 +31,13 @@ fn count_new_scores(was: Conversion, now: Conversion) -> Int {
   count
 }
 
-fn changed_marks(was: Conversion, now: Conversion) -> Text? {
-  assignments = now.plan.assignments()
+fn changed_marks(update: Update) -> Text? {
+  assignments = update.now.plan.assignments()
   var rows = List<List<Text>>()
-  for index, recorded in was.transcripts {
+  for place, recorded in update.was.transcripts {
     for assignment in assignments {
       old_mark = recorded.student.mark(assignment)
-      mark = now.transcripts[index].student.mark(assignment)
+      mark = update.now.transcripts[place].student.mark(assignment)
       if mark == old_mark or is_new_score(old_mark, mark) { continue }
       rows.push([recorded.student.id, old_mark.written(), mark.written(), assignment.name])
     }
@@ -49,11 +48,11 @@ fn changed_marks(was: Conversion, now: Conversion) -> Text? {
 }
 
 // A comparison's `before` is the weighted grade, before the move into points.
-fn changed_standings(was: Conversion, now: Conversion) -> Text? {
+fn changed_standings(update: Update) -> Text? {
   var rows = List<List<Text>>()
-  for index, each in now.transcripts {
-    earlier = was.transcripts.get(index).map(recorded => standing.compare(was, recorded).before)
-    current = standing.compare(now, each).before
+  for place, each in update.now.transcripts {
+    earlier = update.earlier(place).map(recorded => standing.compare(update.was, recorded).before)
+    current = standing.compare(update.now, each).before
     if earlier?.outcome == current.outcome { continue }
     rows.push([
       each.student.id,

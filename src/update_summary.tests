@@ -1,3 +1,4 @@
+import ./conversion { Conversion }
 import ./course { Course, Student }
 import ./samples { categories_of, student_with }
 
@@ -12,15 +13,16 @@ fn converted(students: [Student]) -> Conversion {
 
 test "a new score is only counted, and a grade that stays a pass isn't listed" {
   was = converted([student_with([:score(9), :awaiting])])
-  expect of(was, was) == "Updated 1 student, with 0 new scores.\n"
-  expect of(was, converted([student_with([:score(9), :score(4)])]))
+  expect of(Update { was, now: was }) == "Updated 1 student, with 0 new scores.\n"
+  expect of(Update { was, now: converted([student_with([:score(9), :score(4)])]) })
     == "Updated 1 student, with 1 new score.\n"
 }
 
 test "a recorded student's other changes are listed, and a new student's standing" {
   was = converted([student_with([:score(8.5), :awaiting])])
   hiba = Student { id: "2", name: "Hiba", marks: [:excused, :score(0)] }
-  expect of(was, converted([student_with([:awaiting, :excused]), hiba])) == """
+  now = converted([student_with([:awaiting, :excused]), hiba])
+  expect of(Update { was, now }) == """
     Updated 2 students, with 1 new score.
 
     These marks changed.
