@@ -1,23 +1,32 @@
 // Writes the policies that the old gradebook applied by itself, and that teachers now have to.
+import ./adjustment { Kind }
 import ./conversion { Conversion }
 import ./prose { listing }
 import ./standing
 
 pub fn policies(conversion: Conversion) -> Text {
-  sections = [
-    passing(conversion),
-    weights(conversion),
-    awaiting(conversion),
-    excused(),
+  var sections: List<Text> = [passing(conversion)]
+  passing_number = sections.size
+  sections += [weights(conversion), awaiting(conversion), excused()]
+  sections += [
     drops(conversion),
     extra_credit(conversion),
-    corrections(conversion),
+    corrections(conversion, passing_number),
     ungraded(conversion),
-  ]
+  ].filter_map(each => each)
 
   var parts: List<Text> = [introduction(conversion)]
-  for index, section in sections.filter_map(each => each) { parts.push("{index + 1}. {section}") }
+  for index, section in sections { parts.push("{index + 1}. {section}") }
   prose.paragraphs(parts)
+}
+
+fn heading(kind: Kind) -> Text { "\"{kind.heading()}\"" }
+
+// For the end of a line that has no room for the heading's last word.
+fn wrapped_heading(kind: Kind) -> Text {
+  whole = heading(kind)
+  (start, some(last_word)) = whole.cut_last(' ') else panic("a heading has several words")
+  "{start}\n{last_word}"
 }
 
 // Every later run on the course needs these again.
@@ -58,7 +67,7 @@ fn introduction(conversion: Conversion) -> Text {
     """
 }
 
-fn passing(conversion: Conversion) -> Text? {
+fn passing(conversion: Conversion) -> Text {
   line = conversion.pass_line()
   """
     Passing
@@ -66,13 +75,13 @@ fn passing(conversion: Conversion) -> Text? {
     Don't round a total or a grade up. The points can give the wrong result, though.
     For every student, the grade decides, and it passes at {conversion.pass_mark}% or more. So after
     any score is entered, changed or excused, work out the student's other adjustments
-    again, and set "Adjustment: keeps pass or fail" to 0. Then, if their total and
+    again, and set {heading(:correction)} to 0. Then, if their total and
     their grade give different results, enter there what takes the total
     to {line} for a pass, or {line - 0.01} for a fail.
     """
 }
 
-fn weights(conversion: Conversion) -> Text? {
+fn weights(conversion: Conversion) -> Text {
   rows: List<List<Text>> =
     conversion.plan.categories().map(category => [prose.plain(category.weight), category.name])
   """
@@ -94,7 +103,7 @@ fn weights(conversion: Conversion) -> Text? {
     """
 }
 
-fn awaiting(conversion: Conversion) -> Text? {
+fn awaiting(conversion: Conversion) -> Text {
   var rows = List<List<Text>>()
   for part, section in conversion.plan.sections {
     for index, assignment in section.category.assignments {
@@ -109,21 +118,19 @@ fn awaiting(conversion: Conversion) -> Text? {
   rule = """
     Work awaiting a grade
     Until work is graded, it has a placeholder: its points x the student's average.
-    When you enter the grade, subtract the placeholder from "Adjustment: awaiting a
-    grade", or the work will count twice. Do the same if it's never handed in, and
+    When you enter the grade, subtract the placeholder from {wrapped_heading(:awaiting)}, or the work will count twice. Do the same if it's never handed in, and
     enter 0. Then work out the student's other adjustments again.
     """
   if rows.is_empty() { return rule }
   "{rule}\n\n{listing(["assignment", "id", "placeholder", "name"], [:left, :left, :right], rows)}"
 }
 
-fn excused() -> Text? {
+fn excused() -> Text {
   """
     Excused work, and students who join late
     Take out any score that the work has, leaving its cell empty, and subtract any
-    placeholder from "Adjustment: awaiting a grade", or the work will count twice.
-    Add the assignment's points x the student's average to "Adjustment: excused
-    work", and work that out again whenever the average changes. If it's graded
+    placeholder from {heading(:awaiting)}, or the work will count twice.
+    Add the assignment's points x the student's average to {wrapped_heading(:excused)}, and work that out again whenever the average changes. If it's graded
     after all, subtract that credit. After either change, work out the student's
     other adjustments again.
     Write EX in that cell for the next --update, or it won't be recorded as excused.
@@ -140,8 +147,7 @@ fn drops(conversion: Conversion) -> Text? {
     Dropped scores
     After each new grade in these categories, find the student's lowest percentages,
     and always keep at least one score. In a tie, drop the one that was out of more.
-    Leave the scores as they are. For each one that's dropped, "Adjustment: dropped
-    score" gets its points x the student's average, less the points that it earned.
+    Leave the scores as they are. For each one that's dropped, {wrapped_heading(:dropped)} gets its points x the student's average, less the points that it earned.
 
     {listing(["drop", "category"], [:right], rows)}
     """
@@ -153,7 +159,7 @@ fn extra_credit(conversion: Conversion) -> Text? {
   """
     Extra credit
     If a score earns more than its assignment's points, enter just those points, and
-    add the rest to "Adjustment: extra credit". Use the whole score for averages, and
+    add the rest to {heading(:extra_credit)}. Use the whole score for averages, and
     for the points that a dropped score earned. Today's cuts are in adjustments.csv.
     Give --cap-scores to every update. It keeps the extra credit in scores.csv while
     the cell has its full points. For new or changed extra credit, write all that the
@@ -164,7 +170,7 @@ fn extra_credit(conversion: Conversion) -> Text? {
     """
 }
 
-fn corrections(conversion: Conversion) -> Text? {
+fn corrections(conversion: Conversion, passing_number: Int) -> Text? {
   corrected = conversion.transcripts.filter(each => each.correction != 0)
   if corrected.is_empty() { return none }
 
@@ -173,8 +179,8 @@ fn corrections(conversion: Conversion) -> Text? {
   """
     Students at the pass mark
     The new point values would have changed these students' pass or fail, so
-    "Adjustment: keeps pass or fail" takes them just back across the pass mark.
-    Set it again as policy 1 says, as you would for any other student.
+    {heading(:correction)} takes them just back across the pass mark.
+    Set it again as policy {passing_number} says, as you would for any other student.
 
     {listing(["id", "points", "name"], [:left, :right], rows)}
     """

@@ -41,9 +41,16 @@ test "drops and placeholders are listed" {
     and text.contains("    A3          1          2.70  Amal\n")
 }
 
+test "a heading at the end of a line is wrapped" {
+  expect policies_for(0, [:score(9), :score(9), :score(9)])
+    .contains("from \"Adjustment: awaiting a\ngrade\", or the work")
+}
+
 test "students who need a teacher's attention are named" {
   corrected = policies_for(0, [:score(0), :score(9), :score(9)])
   expect titles(corrected)[4..] == ["5. Students at the pass mark"]
+  expect corrected.contains("Set it again as policy 1 says")
+    and titles(corrected)[0] == "1. Passing"
   expect corrected.ends_with("    1    +0.60  Amal\n")
 
   held = policies_for(0, [:excused, :excused, :excused])
