@@ -23,17 +23,17 @@ spec fn is_not_failing(share: Fraction?, pass_mark: PassMark) -> Bool {
 }
 
 proof fn average_passes(
-  standing: CategoryGrade,
+  category_grade: CategoryGrade,
   category: Category,
   student: Student,
   pass_mark: PassMark,
 ) {
   require scores_pass(category, student, pass_mark)
-  require standing.averages_the_rest(graded_work(category.assignments, student))
-  claim is_not_failing(standing.average, pass_mark)
+  require category_grade.averages_the_rest(graded_work(category.assignments, student))
+  claim is_not_failing(category_grade.average, pass_mark)
 
   graded = graded_work(category.assignments, student)
-  kept = standing.kept(graded)
+  kept = category_grade.kept(graded)
   sum_le(kept, work => pass_mark.units * work.out_of, work => 10_000 * work.score)
 }
 
@@ -59,12 +59,12 @@ proof fn section_is_held(
   found: [Line],
   section: Section,
   student: Student,
-  standing: CategoryGrade,
+  category_grade: CategoryGrade,
   pass_mark: PassMark,
 ) {
-  require transcript.is_fair(found, section, student, standing, none, pass_mark)
-  require standing.averages_the_rest(graded_work(section.category.assignments, student))
-  require standing.average is none or section.points.all(points => points == 0)
+  require transcript.is_fair(found, section, student, category_grade, none, pass_mark)
+  require category_grade.averages_the_rest(graded_work(section.category.assignments, student))
+  require category_grade.average is none or section.points.all(points => points == 0)
   claim pass_mark.units * section.points.sum() <= 100 * found.sum(line => line.total_units())
 
   prove found.sum(line => line.worth) == section.points.sum()

@@ -24,27 +24,27 @@ import ./update_summary
 
 // Moves a weighted gradebook into points, without changing anyone's pass or fail.
 data Options {
-  gradebook: cli.File,  // the folder with categories.csv, assignments.csv and scores.csv
-  total: Total,         // what the assignments' points add up to
-  pass_mark: Text,      // the lowest percentage that passes, such as 60% (0 to 100)
-  out: cli.File,        // a new folder for the results
-  update: cli.File?,    // the platform's gradebook, as teachers have since filled it in
-  cap_scores: Bool,     // move what's above an assignment's points to an extra credit column
+  folder: cli.File,   // the folder with categories.csv, assignments.csv and scores.csv
+  total: Total,       // what the assignments' points add up to
+  pass_mark: Text,    // the lowest percentage that passes, such as 60% (0 to 100)
+  out: cli.File,      // a new folder for the results
+  update: cli.File?,  // the platform's gradebook, as teachers have since filled it in
+  cap_scores: Bool,   // move what's above an assignment's points to an extra credit column
 }
 
 Options is cli.Cli {
-  gradebook as "GRADEBOOK"
+  folder as "GRADEBOOK"
   total as "--total POINTS"
   pass_mark as "--pass PERCENT"
   out as "--out FOLDER"
   update as "--update FILE"
 }
 
-// A GRADEBOOK folder, with the two files that an update passes on as they are.
+// The course in the folder that's read, with the two files that an update passes on as they are.
 data Recorded { course: Course, categories_file: List<u8>, assignments_file: List<u8> }
 
-// `next_gradebook` has the files that an update adds, by name.
-data Results { converted: Conversion, summary: Text, next_gradebook: List<(Text, List<u8>)> = [] }
+// `next_course` has the files that an update adds for the next one to read, by name.
+data Results { converted: Conversion, summary: Text, next_course: List<(Text, List<u8>)> = [] }
 
 fn read_recorded(folder: Path) -> Recorded {
   categories_file = io.read("{folder}/categories.csv")
@@ -61,18 +61,18 @@ fn read_recorded(folder: Path) -> Recorded {
 }
 
 fn work_out(options: Options, pass_mark: PassMark) -> Results {
-  recorded = read_recorded(options.gradebook.path())
+  recorded = read_recorded(options.folder.path())
   converted = conversion.convert(recorded.course, options.total, pass_mark, options.cap_scores)
   file = options.update else return Results { summary: summary.of(converted), converted }
 
   updated = update.apply(converted, sheet.read(file.text(), io.read(file.path()), "id"))
-  next_gradebook: List<(Text, List<u8>)> = [
+  next_course: List<(Text, List<u8>)> = [
     ("categories.csv", recorded.categories_file),
     ("assignments.csv", recorded.assignments_file),
     ("scores.csv", next_scores.text(updated.now).into_bytes()),
   ]
 
-  Results { summary: update_summary.of(updated), converted: updated.now, next_gradebook }
+  Results { summary: update_summary.of(updated), converted: updated.now, next_course }
 }
 
 // The folder appears whole or not at all, and never replaces one that teachers may have edited.
@@ -85,19 +85,19 @@ fn save(out: Path, results: Results) {
     tree.add_file("adjustments.csv", add => add(reports.adjustments(converted)))
     tree.add_file("standings.csv", add => add(reports.standings(converted)))
     tree.add_file("by-hand.txt", add => add(by_hand.policies(converted)))
-    for (name, contents) in results.next_gradebook { tree.add_file(name, add => add(contents)) }
+    for (name, contents) in results.next_course { tree.add_file(name, add => add(contents)) }
   })
 }
 
-fn describe_difference(student: DifferingResult) -> Text {
-  listed = if student.is_listed_as_passing { "pass" } else { "fail" }
-  finding = match student.grade {
+fn describe_difference(differing: DifferingResult) -> Text {
+  listed = if differing.is_listed_as_passing { "pass" } else { "fail" }
+  finding = match differing.grade {
     some(grade) =>
       "the scores give {standing.percent_of(grade)}%; check --pass, the weights and the drops"
     none => "nothing that counts is graded; blank the result, or fill in the scores"
   }
 
-  "student {student.id} is listed as a {listed}, but {finding}"
+  "student {differing.id} is listed as a {listed}, but {finding}"
 }
 
 fn report_error(exit_code: u8, message: Str) -> u8 {
@@ -122,7 +122,7 @@ fn main() -> u8 {
         "--total must be at least {small.needed}, to give a point to each assignment that counts",
       )
       ResultsDiffer(differ) => {
-        for student in differ.students { _ = report_error(1, describe_difference(student)) }
+        for each in differ.students { _ = report_error(1, describe_difference(each)) }
         1
       }
       io.Error(unread) => report_error(2, unread.unquoted())

@@ -3,7 +3,7 @@ import ./adjustment { Kind }
 import ./conversion { Conversion }
 import ./fraction { Fraction }
 import ./lines { Points }
-import ./transcript { PassMark, Transcript }
+import ./transcript { PassMark, Transcript, grade_passes, total_by_labels }
 
 pub type Percent = Decimal(2)
 
@@ -29,22 +29,22 @@ pub spec fn outcome_at(scored: Int, out_of: Int, pass_mark: PassMark) -> Outcome
   if 10_000 * scored >= pass_mark.units * out_of { :passing } else { :failing }
 }
 
-pub fn compare(conversion: Conversion, student: Transcript) -> Comparison {
-  claim result.before.outcome == match student.grade {
+pub fn compare(conversion: Conversion, transcript: Transcript) -> Comparison {
+  claim result.before.outcome == match transcript.grade {
     some(grade) => outcome_at(grade.top.value(), grade.bottom.value(), conversion.pass_mark)
     none => Outcome.ungraded
   }
 
   claim result.unadjusted.outcome
-    == outcome_at(student.earned().units, 100 * conversion.plan.total, conversion.pass_mark)
-  claim if conversion.transcripts.has(student) { result.after.outcome == result.before.outcome }
+    == outcome_at(transcript.earned().units, 100 * conversion.plan.total, conversion.pass_mark)
+  claim if conversion.transcripts.has(transcript) { result.after.outcome == result.before.outcome }
 
-  unadjusted = of_points(conversion, student.earned())
-  grade = student.grade else return Comparison { before: no_grade, unadjusted, after: no_grade }
+  unadjusted = of_points(conversion, transcript.earned())
+  grade = transcript.grade else return Comparison { before: no_grade, unadjusted, after: no_grade }
   Comparison {
     before: of_share(conversion, grade),
     unadjusted,
-    after: of_points(conversion, student.total()),
+    after: of_points(conversion, transcript.total()),
   }
 }
 
@@ -53,11 +53,11 @@ fn of_points(conversion: Conversion, points: Points) -> Standing {
 }
 
 fn of_share(conversion: Conversion, share: Fraction) -> Standing {
-  passes = transcript.grade_passes(share, conversion.pass_mark)
+  passes = grade_passes(share, conversion.pass_mark)
   Standing { percent: percent_of(share), outcome: if passes { :passing } else { :failing } }
 }
 
-// A correction undoes part of the rounding, so it has no cause of its own.
+// A correction undoes part of what the point values did, so it has no cause of its own.
 table cause_of(kind: Kind) -> Str? {
   :excused      => "excused work would count as zero"
   :awaiting     => "work awaiting a grade would count as zero"
@@ -68,30 +68,34 @@ table cause_of(kind: Kind) -> Str? {
 
 data Difference { cause: Text, points: Points }
 
-// What a student would lose without this kind of adjustment, apart from rounding.
-spec fn lost_units(student: Transcript, kind: Kind) -> Int {
-  if kind is :correction { 0 } else { student.adjusted_units(kind) }
+// What this kind of adjustment makes up for, if it has a cause of its own.
+spec fn lost_units(transcript: Transcript, kind: Kind) -> Int {
+  if kind is :correction { 0 } else { transcript.adjusted_units(kind) }
 }
 
 // Lists what separates the student's earned points from their current grade.
-fn differences(conversion: Conversion, student: Transcript, grade: Fraction) -> List<Difference> {
+fn differences(
+  conversion: Conversion,
+  transcript: Transcript,
+  grade: Fraction,
+) -> List<Difference> {
   claim result.sum(each => each.points.units)
-    == student.earned_units() - grade.nearest_of(100 * conversion.plan.total)
+    == transcript.earned_units() - grade.nearest_of(100 * conversion.plan.total)
 
   var found = List<Difference>()
   for at, kind in Kind.all {
     invariant found.sum(each => each.points.units)
-      == -Kind.all[..at].sum(done => lost_units(student, done))
+      == -Kind.all[..at].sum(done => lost_units(transcript, done))
 
     cause = cause_of(kind) else continue
-    points = student.adjusted(kind)
+    points = transcript.adjusted(kind)
     if points != 0 { found.push(Difference { cause, points: -points }) }
   }
 
-  proof transcript.total_by_labels(student)
+  proof total_by_labels(transcript)
   exact = Points.units(grade.nearest_of(100 * conversion.plan.total))
-  rounding = student.total() - student.correction - exact
-  if rounding != 0 or student.correction != 0 {
+  rounding = transcript.total() - transcript.correction - exact
+  if rounding != 0 or transcript.correction != 0 {
     words = if conversion.raised is none {
       "rounding"
     } else {
@@ -104,9 +108,10 @@ fn differences(conversion: Conversion, student: Transcript, grade: Fraction) -> 
   found
 }
 
-pub fn why(conversion: Conversion, student: Transcript) -> Text {
-  grade = student.grade else return "nothing is graded yet, so the total is held at the pass mark"
-  differences(conversion, student, grade)
+pub fn why(conversion: Conversion, transcript: Transcript) -> Text {
+  grade =
+    transcript.grade else return "nothing is graded yet, so the total is held at the pass mark"
+  differences(conversion, transcript, grade)
     .map(each => "{each.cause} ({signed(each.points)})")
     .join("; ")
 }

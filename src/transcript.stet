@@ -9,7 +9,8 @@ import ./weighted { CategoryGrade }
 pub type PassMark = Decimal(2) where 0 <= it <= 100
 
 // `grade` is the student's grade in the current gradebook, and `sections` has their lines for each
-// of the plan's sections. `correction` is 0 unless rounding would have changed their pass or fail.
+// of the plan's sections. `correction` is 0 unless the new point values would have changed their
+// pass or fail, through rounding or the one-point minimum.
 pub data Transcript {
   student: Student,
   grade: Fraction?,
@@ -128,17 +129,17 @@ pub spec fn is_fair(
   found: [Line],
   section: Section,
   student: Student,
-  standing: CategoryGrade,
+  category_grade: CategoryGrade,
   grade: Fraction?,
   pass_mark: PassMark,
 ) -> Bool {
-  rate = match (standing.average else grade) {
+  rate = match (category_grade.average else grade) {
     some(share) => share.ratio()
     none => Ratio { top: pass_mark.units, bottom: 10_000 }
   }
 
   found.size == section.points.size and every i, line in found {
-    is_dropped = standing.dropped.has(line.assignment.position)
+    is_dropped = category_grade.dropped.has(line.assignment.position)
     line.assignment == section.category.assignments[i]
       and line.worth == section.points[i]
       and student.marks.get(line.assignment.position) is some(mark)
@@ -167,11 +168,11 @@ fn section_lines(
     pass_mark,
   )
 
-  standing = weighted.category_grade(section.category, student)
-  rate = rate_for(standing.average, grade, pass_mark)
+  category_grade = weighted.category_grade(section.category, student)
+  rate = rate_for(category_grade.average, grade, pass_mark)
   List.filled_by(section.points.size, i => {
     assignment = section.category.assignments[i]
-    is_dropped = standing.dropped.has(assignment.position)
+    is_dropped = category_grade.dropped.has(assignment.position)
     lines.convert(assignment, section.points[i], student.mark(assignment), is_dropped, rate)
   })
 }

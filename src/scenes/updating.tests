@@ -27,7 +27,7 @@ const filled_in = """
 
 const midterm_top = "id,name,Q1,Q2,Q3,Exam\n,Points possible,7,7,6,80\n"
 
-test "an update says what changed, and saves the next update's gradebook" with scenarios {
+test "an update says what changed, and saves the next update's folder" with scenarios {
   with_course(midterm, () => {
     write_file("e.csv", filled_in)
     expect run_command(updating) == CommandResult {
