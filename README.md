@@ -208,7 +208,7 @@ Only tested:
 - That the results are private and overwrite nothing. Saving all of the files or none is tested under
   simulated crashes and disk failures.
 
-test/model.py works out the grades, the point values and the adjustments separately, in exact
+test/random_courses.py, with the model in test/model.py, works out the grades, the point values and the adjustments separately, in exact
 fractions, for 200 random courses with various pass marks and a large one. It checks the written files
 and the summary against those. It also takes over 40 of the courses through three updates each, and
 runs 60 of them and the large one again with `--cap-scores`.

@@ -12,8 +12,11 @@ from collections import Counter
 from fractions import Fraction
 from pathlib import Path
 
+import command
+import draw
 import model
-from model import UNGRADED, as_text, nearest, read, rounded_up
+from command import as_text, read
+from model import UNGRADED, nearest, rounded_up
 
 EXCUSED, AWAITING, DROPPED, EXTRA = "excused work", "awaiting a grade", "dropped score", "extra credit"
 CORRECTION = "keeps pass or fail"
@@ -52,17 +55,17 @@ class Teacher:
         return self.folder / str(self.folders)
 
     def save_recorded(self):
-        model.write_course(self.gradebook, self.categories, self.assignments, [each.recorded for each in self.students])
+        command.write_course(self.gradebook, self.categories, self.assignments, [each.recorded for each in self.students])
 
     def run_as_told(self, first_word, **paths):
         """Runs the command in by-hand.txt that has this first word, with paths for its capitals."""
-        command = re.search(f"to-points ({first_word} .*)", self.text)[1]
-        subprocess.check_output([os.environ["PROGRAM"], *(paths.get(word, word) for word in command.split())])
+        told = re.search(f"to-points ({first_word} .*)", self.text)[1]
+        subprocess.check_output([os.environ["PROGRAM"], *(paths.get(word, word) for word in told.split())])
 
     def plain_run(self):
         folder, out = self.new_folder(), self.new_folder()
-        model.write_course(folder, self.categories, self.assignments, [each.marks for each in self.students])
-        model.run(folder, self.total, self.pass_mark, out, *self.cap)
+        command.write_course(folder, self.categories, self.assignments, [each.marks for each in self.students])
+        command.run(folder, self.total, self.pass_mark, out, *self.cap)
         return out
 
     def take_in(self, out):
@@ -171,7 +174,7 @@ class Teacher:
         file, out = self.gradebook / "platform.csv", self.new_folder()
         headings = [*self.worth, *["Adjustment: " + EXTRA] * bool(self.cap)]
         rows = [self.exported_row(student) for student in self.students]
-        model.write(file, [["id", "name", *headings], ["", "Points possible", *(self.worth.get(h, 0) for h in headings)]]
+        command.write(file, [["id", "name", *headings], ["", "Points possible", *(self.worth.get(h, 0) for h in headings)]]
                     + [[i, "", *(row.get(h, "") for h in headings)] for i, row in enumerate(rows)])
         self.save_recorded()
         self.run_as_told("GRADEBOOK", GRADEBOOK=self.gradebook, FILE=file, NEW=out)
@@ -224,15 +227,15 @@ def add_or_remove_an_assignment(rng, teacher, name):
         teacher.change_assignments(others)
         seen["removed"] += 1
     else:
-        teacher.change_assignments([*teacher.assignments, model.Assignment(name, a.category, rng.choice(model.OUT_OFS))])
+        teacher.change_assignments([*teacher.assignments, model.Assignment(name, a.category, rng.choice(draw.OUT_OFS))])
         seen["added"] += 1
 
 
 def check_term(seed):
     rng = random.Random(seed)
-    pass_mark = rng.choice(model.PASS_MARKS) / 100
-    course = model.draw_course(rng, rng.randint(1, 3), 5, 15, pass_mark)
-    total, cap = rng.choice([20, 37, 100, 1000]), rng.choice([[], model.CAP])
+    pass_mark = rng.choice(draw.PASS_MARKS) / 100
+    course = draw.draw_course(rng, rng.randint(1, 3), 5, 15, pass_mark)
+    total, cap = rng.choice([20, 37, 100, 1000]), rng.choice([[], command.CAP])
     print("seed", seed)
 
     folder = Path(f"course-{seed}")
