@@ -4,8 +4,8 @@ import re
 from collections import Counter, defaultdict
 from fractions import Fraction
 
-from command import as_text, read
-from model import UNGRADED, nearest, old_standing, point_values, rounded_down, rounded_up, seen
+from command import mark_cell, read
+from model import Ungraded, is_score, nearest, old_grade, rounded_down, rounded_up, seen
 
 CAUSES = {
     "excused work": "excused work would count as zero",
@@ -25,8 +25,9 @@ def table_after(text, words):
     return [re.split(" {2,}", line.strip()) for line in table[0].split("\n")[2:]] if table else []
 
 
-def check_minimum(printed, worth, total):
+def check_minimum(course, printed):
     """The points are near the weights, or the summary warns. Returns what "why" has to blame."""
+    worth, total = course.worth, course.total
     whole = sum(category.weight for category in {a.category for a in worth})
     possible = Counter()
     for a in worth:
@@ -64,27 +65,25 @@ def check_why(why, row, difference, leftover):
     seen["several causes"] += len(amounts) > 2
 
 
-def check_student(categories, marks, worth, row, standing, listed, total, pass_mark, cap, leftover):
-    averages, dropped, grade = old_standing(categories, marks)
-    added_up = add_up(row)
-    earned = sum(Fraction(row[a.name] or 0) for a in marks)
-
+def check_cells(course, marks, row, listed):
+    """Checks a student's row of gradebook.csv, and their rows of adjustments.csv."""
+    old = old_grade(course, marks)
     expected = []
-    for a, points in worth.items():
-        rate = averages.get(a.category, pass_mark if grade is None else grade)
-        if marks[a] in UNGRADED:
+    for a, points in course.worth.items():
+        rate = old.averages.get(a.category, course.pass_mark if old.grade is None else old.grade)
+        if not is_score(marks[a]):
             assert row[a.name] == ""
-            expected.append((a.name, UNGRADED[marks[a]], rounded_up(rate * points)))
+            expected.append((a.name, marks[a].value, rounded_up(rate * points)))
             continue
 
         scored = nearest(marks[a] / a.out_of * points)
-        assert Fraction(row[a.name]) == (min(scored, points) if cap else scored)
-        if a in dropped and scored != nearest(rate * points):
+        assert Fraction(row[a.name]) == (min(scored, points) if course.caps_scores else scored)
+        if a in old.dropped and scored != nearest(rate * points):
             expected.append((a.name, "dropped score", nearest(rate * points) - scored))
             seen["dropped"] += 1
-        if cap and scored > points:
+        if course.caps_scores and scored > points:
             expected.append((a.name, "extra credit", scored - points))
-            seen["dropped and cut" if a in dropped else "cut"] += 1
+            seen["dropped and cut" if a in old.dropped else "cut"] += 1
 
     assert expected == [(item["assignment"], item["adjustment"], Fraction(item["points"]))
                         for item in listed if item["adjustment"] != "keeps pass or fail"]
@@ -93,6 +92,14 @@ def check_student(categories, marks, worth, row, standing, listed, total, pass_m
         if heading.startswith("Adjustment: "):
             items = [item for item in listed if heading == "Adjustment: " + item["adjustment"]]
             assert Fraction(row[heading]) == sum(Fraction(item["points"]) for item in items)
+
+
+def check_standing(course, marks, row, standing, leftover):
+    """Checks a student's row of standings.csv, and their correction."""
+    total, pass_mark = course.total, course.pass_mark
+    grade = old_grade(course, marks).grade
+    added_up = add_up(row)
+    earned = sum(Fraction(row[a.name] or 0) for a in marks)
 
     def result(share):
         return "pass" if share >= pass_mark else "fail"
@@ -107,7 +114,7 @@ def check_student(categories, marks, worth, row, standing, listed, total, pass_m
     assert Fraction(standing["total points"]) == added_up
     assert Fraction(standing["unadjusted %"]) == rounded_down(100 * earned / total)
     if grade is None:
-        assert added_up == sum(rounded_up(pass_mark * points) for points in worth.values())
+        assert added_up == sum(rounded_up(pass_mark * points) for points in course.worth.values())
         seen["no grade"] += 1
     else:
         assert result(added_up / total) == before
@@ -136,12 +143,12 @@ def check_summary(printed, standings):
     ]
 
 
-def check_policies(policies, adjustments, standings, total, pass_mark):
+def check_policies(course, policies, adjustments, standings):
     def rows(label, *columns):
         return sorted([item[c] for c in columns] for item in adjustments if item["adjustment"] == label)
 
-    pass_line = re.search(f"passes with at least (.*) of {total} points", policies)[1]
-    assert Fraction(pass_line) == rounded_up(pass_mark * total)
+    pass_line = re.search(f"passes with at least (.*) of {course.total} points", policies)[1]
+    assert Fraction(pass_line) == rounded_up(course.pass_mark * course.total)
 
     placeholders = table_after(policies.partition("4. Excused work")[0], "3. Work awaiting")
     assert sorted(placeholders) == rows("awaiting a grade", "assignment", "id", "points", "name")
@@ -152,45 +159,46 @@ def check_policies(policies, adjustments, standings, total, pass_mark):
         == [[each["id"], each["name"]] for each in standings if each["before"] == "no grade"]
 
 
-def check_teacher_can_grade(policies, categories, total, pass_mark):
+def check_teacher_can_grade(course, policies):
     """The policies give every figure that the adjustments came from, other than the scores."""
     weights = table_after(policies.partition("3. Work awaiting")[0], "2. Weights")
-    assert [(Fraction(weight), name) for weight, name in weights] == [(c.weight, c.name) for c in categories]
-    assert table_after(policies, "Dropped scores") == [[str(c.drops), c.name] for c in categories if c.drops]
+    assert [(Fraction(weight), name) for weight, name in weights] == [(c.weight, c.name) for c in course.categories]
+    assert table_after(policies, "Dropped scores") == [[str(c.drops), c.name] for c in course.categories if c.drops]
 
     words = " ".join(policies.split())
-    assert Fraction(re.search(r"use the pass mark, (\S+)%", words)[1]) == 100 * pass_mark
+    assert Fraction(re.search(r"use the pass mark, (\S+)%", words)[1]) == 100 * course.pass_mark
     targets = re.search(r"to (\S+) for a pass, or (\S+) for a fail", words).groups()
-    line = rounded_up(pass_mark * total)
+    line = rounded_up(course.pass_mark * course.total)
     assert [Fraction(target) for target in targets] == [line, line - Fraction(1, 100)]
 
 
-def check_results(out, printed, categories, assignments, students, total, pass_mark, cap):
+def check_results(course, out, printed):
     possible, *rows = read(out / "gradebook.csv")
-    worth = point_values(categories, assignments, total)
+    worth = course.worth
     assert list(possible.items())[2:2 + len(worth)] == [(a.name, str(worth[a])) for a in worth]
-    assert ("Adjustment: extra credit" in possible) == bool(cap)
-    assert sum(map(int, list(possible.values())[2:])) == total
-    assert all((worth[a] > 0) == (a.category.weight > 0) for a in assignments)
+    assert ("Adjustment: extra credit" in possible) == course.caps_scores
+    assert sum(map(int, list(possible.values())[2:])) == course.total
+    assert all((worth[a] > 0) == (a.category.weight > 0) for a in course.assignments)
     assert {row["assignment"]: int(row["points"]) for row in read(out / "points.csv")} \
-        == {a.name: worth[a] for a in assignments}
+        == {a.name: worth[a] for a in course.assignments}
 
     adjustments = read(out / "adjustments.csv")
     listed = defaultdict(list)
     for item in adjustments:
         listed[item["id"]].append(item)
 
-    leftover = check_minimum(printed, worth, total)
+    leftover = check_minimum(course, printed)
     standings = read(out / "standings.csv")
-    assert len(rows) == len(standings) == len(students)
-    for i, (marks, row, standing) in enumerate(zip(students, rows, standings)):
+    assert len(rows) == len(standings) == len(course.students)
+    for i, (marks, row, standing) in enumerate(zip(course.students, rows, standings)):
         assert (row["id"], row["name"], standing["id"]) == (str(i), f"طالب, {i}", str(i))
-        check_student(categories, marks, worth, row, standing, listed[str(i)], total, pass_mark, cap, leftover)
+        check_cells(course, marks, row, listed[str(i)])
+        check_standing(course, marks, row, standing, leftover)
 
     check_summary(printed, standings)
     policies = (out / "by-hand.txt").read_text("utf-8")
-    check_policies(policies, adjustments, standings, total, pass_mark)
-    check_teacher_can_grade(policies, categories, total, pass_mark)
+    check_policies(course, policies, adjustments, standings)
+    check_teacher_can_grade(course, policies)
 
 
 def check_cap_changes_no_total(whole, capped):
@@ -199,30 +207,27 @@ def check_cap_changes_no_total(whole, capped):
         assert all(now[heading] == was[heading] for heading in was if heading.startswith("Adjustment: "))
 
 
-def check_update_summary(printed, categories, worth, recorded, students, pass_mark):
-    def shown(mark):
-        return as_text(mark) or "pending"
-
+def check_update_summary(recorded, updated, printed):
     def standing(marks):
-        grade = old_standing(categories, marks)[2]
+        grade = old_grade(updated, marks).grade
         if grade is None:
             return "no grade"
-        return f"{'pass' if grade >= pass_mark else 'fail'} {float(rounded_down(100 * grade)):.2f}%"
+        return f"{'pass' if grade >= updated.pass_mark else 'fail'} {float(rounded_down(100 * grade)):.2f}%"
 
     new_scores, changed, moved = 0, [], []
-    for i, marks in enumerate(students):
-        is_new = i >= len(recorded)
-        for a in worth:
-            was = "pending" if is_new else shown(recorded[i][a])
-            if was == "pending" and marks[a] not in UNGRADED:
+    for i, marks in enumerate(updated.students):
+        is_new = i >= len(recorded.students)
+        for a in updated.worth:
+            was = Ungraded.AWAITING if is_new else recorded.students[i][a]
+            if was is Ungraded.AWAITING and is_score(marks[a]):
                 new_scores += 1
-            elif was != shown(marks[a]) and not is_new:
-                changed.append([str(i), was, shown(marks[a]), a.name])
-        was, now = "new" if is_new else standing(recorded[i]), standing(marks)
+            elif was != marks[a] and not is_new:
+                changed.append([str(i), mark_cell(was, "pending"), mark_cell(marks[a], "pending"), a.name])
+        was, now = "new" if is_new else standing(recorded.students[i]), standing(marks)
         if was.split()[0] != now.split()[0]:
             moved.append([str(i), was, now, f"طالب, {i}"])
 
     plural = "s" * (new_scores != 1)
-    assert printed.startswith(f"Updated {len(students):,} students, with {new_scores:,} new score{plural}.\n")
+    assert printed.startswith(f"Updated {len(updated.students):,} students, with {new_scores:,} new score{plural}.\n")
     assert table_after(printed, "These marks changed.") == changed
     assert table_after(printed, "These standings changed.") == moved

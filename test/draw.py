@@ -1,7 +1,7 @@
 """Draws random courses."""
 from fractions import Fraction
 
-from model import UNGRADED, Assignment, Category
+from model import Assignment, Category, Ungraded
 
 
 def numbers(text):
@@ -11,10 +11,12 @@ def numbers(text):
 PASS_MARKS = numbers("60 60 60 59.5 66.67 49.99 85 0.01 0 100")
 WEIGHTS = numbers("10 15 25 33 1 12.5 33.3333 0.0001")
 OUT_OFS = numbers("5 10 10 15 35 100 7.5 0.3 12.3456")
+UNGRADED = [Ungraded.EXCUSED, Ungraded.AWAITING, Ungraded.AWAITING]
 SMALLEST = Fraction(1, 10_000)
 
 
-def draw_course(rng, category_count, most_assignments, student_count, pass_mark):
+def draw_gradebook(rng, category_count, most_assignments, student_count, pass_mark):
+    """Returns the categories, assignments and students of a Course."""
     categories = [
         Category(f"C{i}", rng.choice(WEIGHTS + [0] * (i > 0)), rng.choice([0, 0, 1, 3]))
         for i in range(category_count)
@@ -40,6 +42,6 @@ def draw_marks(rng, assignments, pass_mark):
         return max(0, round(exact, 4) + rng.choice(nudges))
 
     return {
-        a: rng.choice(list(UNGRADED)) if rng.random() < ungraded else draw_score(a.out_of)
+        a: rng.choice(UNGRADED) if rng.random() < ungraded else draw_score(a.out_of)
         for a in assignments
     }

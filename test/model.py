@@ -4,13 +4,58 @@ This is written from the rules, and shares nothing with the command.
 """
 import math
 from collections import Counter, namedtuple
+from dataclasses import dataclass
+from enum import Enum
 from fractions import Fraction
+from functools import cached_property
 
-Category = namedtuple("Category", "name weight drops")
-Assignment = namedtuple("Assignment", "name category out_of")
-UNGRADED = {"EX": "excused work", "": "awaiting a grade", "pending": "awaiting a grade"}
-WORDS = {"EX": "EX", "excused": "EX", "pending": "pending", "missing": Fraction(0)}
+
+@dataclass(frozen=True, eq=False)
+class Category:
+    name: str
+    weight: Fraction
+    drops: int
+
+
+@dataclass(frozen=True, eq=False)
+class Assignment:
+    name: str
+    category: Category
+    out_of: Fraction
+
+
+@dataclass(frozen=True)
+class Course:
+    """A course, and the options that it's moved with."""
+    categories: list
+    assignments: list
+    students: list  # each one's marks, by assignment
+    total: int
+    pass_mark: Fraction  # out of 1
+    caps_scores: bool
+
+    @cached_property
+    def worth(self):
+        return point_values(self)
+
+
+class Ungraded(Enum):
+    """A mark is a score, or one of these. The value is its adjustment's label."""
+    EXCUSED = "excused work"
+    AWAITING = "awaiting a grade"
+
+
+# `averages` has the categories in which something is graded, and `grade` may be None.
+OldGrade = namedtuple("OldGrade", "averages dropped grade")
+
+WORDS = {"EX": Ungraded.EXCUSED, "excused": Ungraded.EXCUSED, "pending": Ungraded.AWAITING, "missing": Fraction(0)}
+
+# How often each case came up, so that a script can tell that its random courses reached them all.
 seen = Counter()
+
+
+def is_score(mark):
+    return not isinstance(mark, Ungraded)
 
 
 def rounded_up(points):
@@ -25,11 +70,10 @@ def nearest(points):
     return rounded_down(points + Fraction(1, 200))
 
 
-def old_standing(categories, marks):
-    """Returns each category's average if it has one, the dropped work, and the grade or None."""
+def old_grade(course, marks):
     averages, dropped = {}, set()
-    for category in categories:
-        graded = [a for a in marks if a.category is category and marks[a] not in UNGRADED]
+    for category in course.categories:
+        graded = [a for a in marks if a.category is category and is_score(marks[a])]
         for _ in range(category.drops):
             if len(graded) > 1:
                 lowest = min(graded, key=lambda a: (Fraction(marks[a], a.out_of), -a.out_of))
@@ -39,7 +83,7 @@ def old_standing(categories, marks):
             averages[category] = Fraction(sum(marks[a] for a in graded), sum(a.out_of for a in graded))
     weight = sum(category.weight for category in averages)
     grade = sum(c.weight * averages[c] for c in averages) / weight if weight else None
-    return averages, dropped, grade
+    return OldGrade(averages, dropped, grade)
 
 
 def largest_remainders(total, weights):
@@ -62,30 +106,31 @@ def share_out(total, weights, minimums):
     return shares
 
 
-def point_values(categories, assignments, total):
+def point_values(course):
     """Returns each assignment's points, in the order of the new gradebook's columns."""
-    groups = [[a for a in assignments if a.category is category] for category in categories]
+    groups = [[a for a in course.assignments if a.category is category] for category in course.categories]
     minimums = [[1 if a.category.weight else 0 for a in group] for group in groups]
-    shares = share_out(total, [c.weight for c in categories], [sum(least) for least in minimums])
+    shares = share_out(course.total, [c.weight for c in course.categories], [sum(least) for least in minimums])
     worth = {}
     for group, share, least in zip(groups, shares, minimums):
         worth.update(zip(group, share_out(share, [a.out_of for a in group], least)))
     return worth
 
 
-def mark_after(mark, cell, out_of, points, cap):
+def mark_after(course, assignment, mark, cell):
     """Returns what a cell of the platform's gradebook makes of a mark, or None if it's unclear."""
+    out_of, points = assignment.out_of, course.worth[assignment]
     if cell == "":
-        return mark if mark in UNGRADED else None
+        return None if is_score(mark) else mark
     if cell in WORDS:
         return WORDS[cell]
     number = Fraction(cell)
-    if mark not in UNGRADED and nearest(mark / out_of * points) == number:
+    if is_score(mark) and nearest(mark / out_of * points) == number:
         return mark
-    if cap and mark not in UNGRADED and mark > out_of and number == points:
+    if course.caps_scores and is_score(mark) and mark > out_of and number == points:
         return mark
     if number == 0:
-        return None if mark == "EX" else number
+        return None if mark is Ungraded.EXCUSED else number
     for places in range(5):
         for rounding in [math.ceil, math.floor]:
             score = Fraction(rounding(number / points * out_of * 10**places), 10**places)

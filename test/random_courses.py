@@ -6,95 +6,96 @@ Some go through it all again with --cap-scores.
 """
 import random
 import re
+from dataclasses import replace
 from fractions import Fraction
 from pathlib import Path
 
 from checks import check_cap_changes_no_total, check_results, check_update_summary
-from command import CAP, as_text, read, run, write, write_course
-from draw import PASS_MARKS, draw_course
-from model import WORDS, mark_after, point_values, seen
+from command import as_text, mark_cell, read, run, write, write_course
+from draw import PASS_MARKS, draw_gradebook
+from model import WORDS, Course, Ungraded, mark_after, seen
 
 
-def check_course(folder, categories, assignments, students, total, pass_mark, cap):
-    write_course(folder, categories, assignments, students)
+def check_course(folder, course):
+    write_course(folder, course)
     out = folder / "new"
-    printed = run(folder, total, pass_mark, out, *cap)
-    check_results(out, printed, categories, assignments, students, total, pass_mark, cap)
+    check_results(course, out, run(folder, course, out))
 
 
-def fill_in(rng, row, marks, worth, cap):
+def fill_in(rng, course, row, marks):
     """Changes some of a row's cells as a teacher might, and returns the student's new marks."""
     updated = dict(marks)
-    for a, points in worth.items():
+    for a, points in course.worth.items():
         if rng.random() < 0.3:
             number = as_text(Fraction(rng.randint(0, 105 * points), 100))
             cell = rng.choice([number] * 8 + ["", "0", *WORDS])
-            mark = mark_after(marks[a], cell, a.out_of, points, cap)
+            mark = mark_after(course, a, marks[a], cell)
             if mark is not None:
                 row[a.name], updated[a] = cell, mark
     return updated
 
 
-def check_update(rng, folder, last_out, categories, assignments, recorded, total, pass_mark, cap):
-    """Updates `folder` from a filled-in copy of the last gradebook.csv. Returns the new folder and marks."""
-    worth = point_values(categories, assignments, total)
+def check_update(rng, folder, last_out, recorded):
+    """Updates `folder` from a filled-in copy of the last gradebook.csv. Returns the new folder and course."""
     possible, *rows = read(last_out / "gradebook.csv")
-    students = [fill_in(rng, row, marks, worth, cap) for row, marks in zip(rows, recorded)]
+    students = [fill_in(rng, recorded, row, marks) for row, marks in zip(rows, recorded.students)]
     rows.append({**dict.fromkeys(possible, ""), "id": len(rows), "name": f"طالب, {len(rows)}"})
-    students.append(fill_in(rng, rows[-1], dict.fromkeys(assignments, ""), worth, cap))
+    students.append(fill_in(rng, recorded, rows[-1], dict.fromkeys(recorded.assignments, Ungraded.AWAITING)))
+    course = replace(recorded, students=students)
 
     file, out, plain = folder / "platform.csv", folder / "updated", folder / "plain"
     headings = rng.sample(list(possible), len(possible))
     shuffled = rng.sample([possible, *rows], len(rows) + 1)
     write(file, [headings] + [[row[heading] for heading in headings] for row in shuffled])
-    printed = run(folder, total, pass_mark, out, "--update", file, *cap)
-    check_update_summary(printed, categories, worth, recorded, students, pass_mark)
+    printed = run(folder, recorded, out, update=file)
+    check_update_summary(recorded, course, printed)
 
     # No score is lost, and each mark is recorded exactly.
     saved = zip(rows, students, read(out / "gradebook.csv")[1:], read(out / "scores.csv"))
     for row, marks, points, scores in saved:
-        for a in assignments:
-            assert scores[a.name] == ("" if marks[a] == "pending" else as_text(marks[a]))
+        for a in course.assignments:
+            assert scores[a.name] == mark_cell(marks[a], "")
             if row[a.name] and row[a.name] not in WORDS:
                 entered = Fraction(row[a.name])
-                assert Fraction(points[a.name]) == (min(entered, worth[a]) if cap else entered)
+                assert Fraction(points[a.name]) == (min(entered, course.worth[a]) if course.caps_scores else entered)
 
     # The five files are a plain run's, so every rule of the move holds.
-    printed_plainly = run(out, total, pass_mark, plain, *cap)
+    printed_plainly = run(out, course, plain)
     assert all(path.read_bytes() == (out / path.name).read_bytes() for path in plain.iterdir())
     assert re.findall("(?s)Check:.*Saved in", printed) == re.findall("(?s)Check:.*Saved in", printed_plainly)
-    check_results(out, printed_plainly, categories, assignments, students, total, pass_mark, cap)
-    return out, students
+    check_results(course, out, printed_plainly)
+    return out, course
 
 
-def check_random_course(folder, seed, cap):
+def check_random_course(folder, seed, caps_scores):
     rng = random.Random(seed)
     pass_mark = rng.choice(PASS_MARKS) / 100
     most = rng.choice([6, 6, 12])
-    categories, assignments, students = draw_course(rng, rng.randint(1, 5), most, 30, pass_mark)
+    categories, assignments, students = draw_gradebook(rng, rng.randint(1, 5), most, 30, pass_mark)
     total = max(len(assignments), rng.choice([1, len(assignments) + 3, 37, 100, 1000]))
-    print("seed", seed, *cap)
-    check_course(folder, categories, assignments, students, total, pass_mark, cap)
+    course = Course(categories, assignments, students, total, pass_mark, caps_scores)
+    print(folder)
+    check_course(folder, course)
 
     # Only a large total makes a score need all four decimal places.
     last_out = folder / "new"
     for _ in range(3 if seed < 40 or total == 1000 else 0):
-        folder, students = check_update(rng, folder, last_out, categories, assignments, students, total, pass_mark, cap)
+        folder, course = check_update(rng, folder, last_out, course)
         last_out = folder
 
 
 def main():
     for seed in range(200):
         whole, capped = Path(f"course-{seed}"), Path(f"capped-{seed}")
-        check_random_course(whole, seed, [])
+        check_random_course(whole, seed, caps_scores=False)
         if seed < 60:
-            check_random_course(capped, seed, CAP)
+            check_random_course(capped, seed, caps_scores=True)
             check_cap_changes_no_total(whole / "new", capped / "new")
 
     sixty = Fraction(60, 100)
-    large = draw_course(random.Random(0), 20, 20, 1000, sixty)
-    check_course(Path("large"), *large, 1_000_000, sixty, [])
-    check_course(Path("large-capped"), *large, 1_000_000, sixty, CAP)
+    large = Course(*draw_gradebook(random.Random(0), 20, 20, 1000, sixty), 1_000_000, sixty, caps_scores=False)
+    check_course(Path("large"), large)
+    check_course(Path("large-capped"), replace(large, caps_scores=True))
     for case in ["raised", "lowered", "no grade", "held at a minimum", "dropped", "several causes",
                  "near the weights", "a larger total helps", "no total helps", "ceil", "floor", "cut", "dropped and cut",
                  *(f"{places} places" for places in range(5))]:

@@ -9,6 +9,7 @@ import random
 import re
 import subprocess
 from collections import Counter
+from dataclasses import replace
 from fractions import Fraction
 from pathlib import Path
 
@@ -16,7 +17,7 @@ import command
 import draw
 import model
 from command import as_text, read
-from model import UNGRADED, nearest, rounded_up
+from model import Ungraded, is_score, nearest, rounded_up
 
 EXCUSED, AWAITING, DROPPED, EXTRA = "excused work", "awaiting a grade", "dropped score", "extra credit"
 CORRECTION = "keeps pass or fail"
@@ -41,10 +42,10 @@ class Student:
 
 
 class Teacher:
-    def __init__(self, folder, categories, assignments, students, total, pass_mark, cap):
-        self.folder, self.categories, self.assignments = folder, categories, assignments
-        self.total, self.pass_mark, self.cap = total, pass_mark, cap
-        self.students = [Student(marks) for marks in students]
+    def __init__(self, folder, course):
+        self.folder = folder
+        self.course = replace(course, students=[])
+        self.students = [Student(marks) for marks in course.students]
         self.folders = 0
         self.gradebook = self.new_folder()
         self.save_recorded()
@@ -55,7 +56,7 @@ class Teacher:
         return self.folder / str(self.folders)
 
     def save_recorded(self):
-        command.write_course(self.gradebook, self.categories, self.assignments, [each.recorded for each in self.students])
+        command.write_course(self.gradebook, replace(self.course, students=[each.recorded for each in self.students]))
 
     def run_as_told(self, first_word, **paths):
         """Runs the command in by-hand.txt that has this first word, with paths for its capitals."""
@@ -64,8 +65,8 @@ class Teacher:
 
     def plain_run(self):
         folder, out = self.new_folder(), self.new_folder()
-        command.write_course(folder, self.categories, self.assignments, [each.marks for each in self.students])
-        command.run(folder, self.total, self.pass_mark, out, *self.cap)
+        command.write_course(folder, replace(self.course, students=[each.marks for each in self.students]))
+        command.run(folder, self.course, out)
         return out
 
     def take_in(self, out):
@@ -94,8 +95,8 @@ class Teacher:
             student.cells[a.name] = min(student.cells[a.name], self.worth[a.name])
             student.adjustments[EXTRA, a.name] = self.earned(score, a) - student.cells[a.name]
 
-        titles = {EXCUSED: "Excused work", AWAITING: "Work awaiting a grade", None: "Passing"}
-        policy = self.policy(titles[UNGRADED.get(was)])
+        titles = {Ungraded.EXCUSED: "Excused work", Ungraded.AWAITING: "Work awaiting a grade"}
+        policy = self.policy(titles.get(was, "Passing"))
         if "subtract the placeholder" in policy:
             student.adjustments.pop((AWAITING, a.name), None)
         if "If it's graded after all, subtract that credit" in policy:
@@ -103,7 +104,7 @@ class Teacher:
         self.finish(student, policy)
 
     def excuse(self, student, a):
-        student.marks[a] = "EX"
+        student.marks[a] = Ungraded.EXCUSED
         policy = self.policy("Excused work")
         if "Take out any score that the work has" in policy:
             student.cells.pop(a.name, None)
@@ -114,9 +115,9 @@ class Teacher:
 
     def at_average(self, student):
         """Returns each assignment's points x the student's average."""
-        averages, _, grade = model.old_standing(self.categories, student.marks)
-        stand_in = self.pass_mark if grade is None else grade
-        return {a: self.worth[a.name] * averages.get(a.category, stand_in) for a in self.assignments}
+        old = model.old_grade(self.course, student.marks)
+        stand_in = self.course.pass_mark if old.grade is None else old.grade
+        return {a: self.worth[a.name] * old.averages.get(a.category, stand_in) for a in self.course.assignments}
 
     def finish(self, student, policy):
         if "work out the student's other adjustments again" in policy:
@@ -126,7 +127,7 @@ class Teacher:
 
     def adjust_again(self, student):
         """by-hand.txt leaves the rounding of an adjustment open, so this rounds as the command does."""
-        dropped = model.old_standing(self.categories, student.marks)[1]
+        dropped = model.old_grade(self.course, student.marks).dropped
         for a, points in self.at_average(student).items():
             for label in [EXCUSED, AWAITING]:
                 if (label, a.name) in student.adjustments:
@@ -143,7 +144,7 @@ class Teacher:
         for_pass, for_fail = map(Fraction, re.search(r"to (\S+) for a pass, or (\S+) for a fail", policy).groups())
 
         student.adjustments[CORRECTION, ""] = 0
-        total, grade = sum(student.row().values()), model.old_standing(self.categories, student.marks)[2]
+        total, grade = sum(student.row().values()), model.old_grade(self.course, student.marks).grade
         if grade is not None and (total >= line) != (grade >= pass_mark):
             student.adjustments[CORRECTION, ""] = (for_pass if grade >= pass_mark else for_fail) - total
             seen["corrected", grade >= pass_mark] += 1
@@ -151,7 +152,7 @@ class Teacher:
     def goes_in_scores(self, score, recorded, a):
         """Whether by-hand.txt says to write this new score in scores.csv before an update."""
         intro = self.policy("POLICIES")
-        old_points = None if recorded in UNGRADED else self.earned(recorded, a)
+        old_points = self.earned(recorded, a) if is_score(recorded) else None
         return ("if it isn't a whole number" in intro and score.denominator > 1
                 or "if it earns the same points" in intro and self.earned(score, a) == old_points
                 or "more than 100 times its points" in intro and a.out_of > 100 * self.worth[a.name]
@@ -160,19 +161,21 @@ class Teacher:
     def exported_row(self, student):
         row = student.row()
         for a, mark in student.marks.items():
-            if mark == student.recorded[a] or UNGRADED.get(mark) == AWAITING:
+            if mark == student.recorded[a] or mark is Ungraded.AWAITING:
                 continue
-            if mark != "EX" and self.goes_in_scores(mark, student.recorded[a], a):
+            if is_score(mark) and self.goes_in_scores(mark, student.recorded[a], a):
                 student.recorded[a] = mark
-            if mark in ["EX", 0]:
-                row[a.name] = mark or "missing"
+            if mark is Ungraded.EXCUSED:
+                row[a.name] = "EX"
+            elif mark == 0:
+                row[a.name] = "missing"
             elif "write all that the score earns in its cell" in self.policy("Extra credit"):
                 row[a.name] = self.earned(mark, a)
         return row
 
     def update(self):
         file, out = self.gradebook / "platform.csv", self.new_folder()
-        headings = [*self.worth, *["Adjustment: " + EXTRA] * bool(self.cap)]
+        headings = [*self.worth, *["Adjustment: " + EXTRA] * self.course.caps_scores]
         rows = [self.exported_row(student) for student in self.students]
         command.write(file, [["id", "name", *headings], ["", "Points possible", *(self.worth.get(h, 0) for h in headings)]]
                     + [[i, "", *(row.get(h, "") for h in headings)] for i, row in enumerate(rows)])
@@ -182,17 +185,17 @@ class Teacher:
 
         self.gradebook = out
         for student, row in zip(self.students, read(out / "scores.csv")):
-            student.recorded = {a: row[a.name] if row[a.name] in UNGRADED else Fraction(row[a.name]) for a in self.assignments}
-            assert student.recorded == {a: "" if mark == "pending" else mark for a, mark in student.marks.items()}
+            assert all(row[a.name] == command.mark_cell(mark, "") for a, mark in student.marks.items())
+            student.recorded = dict(student.marks)
 
     def change_assignments(self, assignments):
         policy = self.policy("Weights")
         if "update first" in policy:
             self.update()
-        self.assignments = assignments
+        self.course = replace(self.course, assignments=assignments)
         for student in self.students:
-            student.marks = {a: student.marks.get(a, "") for a in assignments}
-            student.recorded = {a: student.recorded.get(a, "") for a in assignments}
+            student.marks = {a: student.marks.get(a, Ungraded.AWAITING) for a in assignments}
+            student.recorded = {a: student.recorded.get(a, Ungraded.AWAITING) for a in assignments}
         if "change assignments.csv and scores.csv" in policy:
             self.save_recorded()
         if "Import NEWER/gradebook.csv" in policy:
@@ -209,38 +212,38 @@ class Teacher:
 
 
 def change_a_mark(rng, teacher, student):
-    a = rng.choice(teacher.assignments)
-    was = UNGRADED.get(student.marks[a], "a score")
+    a = rng.choice(teacher.course.assignments)
+    was = "a score" if is_score(student.marks[a]) else student.marks[a].value
     if was != EXCUSED and rng.random() < 0.3:
         teacher.excuse(student, a)
         seen["excused", was] += 1
     else:
-        close = a.out_of * (teacher.pass_mark + Fraction(rng.choice([-2, -1, 0, 0, 1, 2, 3]), 5))
+        close = a.out_of * (teacher.course.pass_mark + Fraction(rng.choice([-2, -1, 0, 0, 1, 2, 3]), 5))
         teacher.enter_score(student, a, max(Fraction(0), round(close, rng.choice([0, 0, 1, 4]))))
         seen["graded", was] += 1
 
 
 def add_or_remove_an_assignment(rng, teacher, name):
-    a = rng.choice(teacher.assignments)
-    others = [each for each in teacher.assignments if each != a]
+    a = rng.choice(teacher.course.assignments)
+    others = [each for each in teacher.course.assignments if each != a]
     if any(each.category == a.category for each in others) and rng.random() < 0.5:
         teacher.change_assignments(others)
         seen["removed"] += 1
     else:
-        teacher.change_assignments([*teacher.assignments, model.Assignment(name, a.category, rng.choice(draw.OUT_OFS))])
+        teacher.change_assignments([*teacher.course.assignments, model.Assignment(name, a.category, rng.choice(draw.OUT_OFS))])
         seen["added"] += 1
 
 
 def check_term(seed):
     rng = random.Random(seed)
     pass_mark = rng.choice(draw.PASS_MARKS) / 100
-    course = draw.draw_course(rng, rng.randint(1, 3), 5, 15, pass_mark)
-    total, cap = rng.choice([20, 37, 100, 1000]), rng.choice([[], command.CAP])
+    gradebook = draw.draw_gradebook(rng, rng.randint(1, 3), 5, 15, pass_mark)
+    total, caps_scores = rng.choice([20, 37, 100, 1000]), rng.choice([False, True])
     print("seed", seed)
 
     folder = Path(f"course-{seed}")
     folder.mkdir()
-    teacher = Teacher(folder, *course, total, pass_mark, cap)
+    teacher = Teacher(folder, model.Course(*gradebook, total, pass_mark, caps_scores))
     for week in range(4):
         for student in teacher.students:
             change_a_mark(rng, teacher, student)
