@@ -29,15 +29,14 @@
 - Of two equal percentages, the larger assignment is dropped. Excused and awaiting work doesn't use up a drop.
 - The platform counts an empty cell as zero, out of the whole course total. So work that isn't set yet
   gets a placeholder too.
-- A student with nothing graded is held at the pass mark. The platform shows them as passing, and teachers
-  are told that it isn't a pass. Rounding each credit up can leave them above the mark, by under 0.01
-  points an assignment.
+- Rounding each credit up can leave a student with nothing graded above the pass mark, by under 0.01
+  points an assignment. They're reported as "no grade", both before and after.
 - Points are shared among the categories first, and then within each. Spare points go to the largest
   remainders, and then to whatever is listed first.
 - Weights that don't add up to 100 are taken as proportions, and a score above full marks is kept as extra
   credit. Each gets a warning.
 - `--cap-scores` cuts a score only if it earns more than the points once it's rounded, so that warning
-  can list one that wasn't cut.
+  can list one that wasn't cut. The earned points and the unadjusted standing come from the capped cells.
 
 ### Reading
 - Scores, weights and the total go up to 1,000,000, and scores and weights have up to 4 decimal
@@ -58,21 +57,31 @@
 - In adjustments.csv and in "why", extra credit comes after dropped scores, and is left out if it's zero.
   Rounding comes last in "why". If any assignment's exact share of the total is under a point, it's called
   "the one-point minimum and rounding", for every student.
-- An id or an assignment such as '@a gets a second '. The summary says "in front of these" even of a '
-  that's inside one.
+- A ' goes wherever a formula could start, so b;=c is written as b;'=c, and '@a gets a second one. The
+  summary says "in front of these" of them all.
+- If only the summary can't be printed, the results are saved, and the exit code is 101, or 141 for a
+  closed pipe.
 
 ### Updating
 - Each ' that gradebook.csv added may be kept or removed, whatever was done with the others. Any other '
-  is part of the id or heading. A new student's id and name are taken as read.
+  is part of the id or heading.
+- Recorded names stay. A new student goes at the end, with their id and name as read, and with all their
+  work awaiting a grade before their cells are entered.
+- Any `result` is checked against the recorded marks, and isn't carried forward.
 - The "Points possible" row has that name and no id, and can be anywhere. A second one is refused, and
   so is any other row with no id.
-- The file needs its name column. A result column is unknown there, and so is any "Adjustment:" column
-  that no run would write.
-- A cell that's neither a number nor one of the four words is refused. In the extra credit column, so is a word.
+- The file needs its name column, and one for each assignment. A result column is unknown there, and so is
+  any "Adjustment:" column that no run would write. Of the adjustments, only extra credit is read.
+- A repeated column or student is refused, and so is an id or a heading that could match two.
+- A cell is refused if it's neither one of the four words nor a number that an allowed score earns, such
+  as 4.125. An extra credit cell that isn't a number is refused too.
+- A new score is number / points x "out of", rounded up to the fewest places that earn the number, or down
+  if only that does. One above 1,000,000 becomes 1,000,000, if that earns the same number.
 - With `--cap-scores`, the file may have been written without it. A number above the points is recorded
   in full, and then cut like any other score.
-- A number that would become a score above 1,000,000 becomes 1,000,000, if that earns the same number.
 - An update stops at the first of these that has a mistake: the columns, the "Points possible" row, the
   ids, the students who have no row together with the unclear cells, and then the extra credit column,
   whose students are listed in the file's order.
-- A new student's scores count as new scores, and none of their marks is listed as changed.
+- The summary's new scores are those for work that was awaiting a grade, including a new student's. None
+  of a new student's marks is listed as changed. A standing has changed if it moved between pass, fail and
+  no grade.

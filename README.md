@@ -1,51 +1,45 @@
 # to-points
 
-Moves a gradebook with weighted categories, dropped scores and excused work to a platform that only
-adds up points. It chooses whole point values, converts the scores, and adds labeled adjustments so
-that nobody's pass or fail changes.
+This command moves a course from a gradebook with weighted categories, dropped scores and excused work to
+a platform that only adds up points. It chooses whole point values, converts the scores, and adds labeled
+adjustments so that nobody's pass or fail changes.
+
+## Moving a course
+Build the command, and run it on the small course in [example/](example):
 
     stet build -o tmp/to-points
     tmp/to-points example --total 100 --pass 60% --out tmp/new
 
-It prints whose standing would change without the adjustments, and why:
+`--total` is what the assignments' points add up to, and `--pass` is the lowest percentage that passes.
+`--out` names a new or empty folder. The command prints whose standing would change without the
+adjustments, and why. Here are two of those students:
 
     id   before       unadjusted   after        why (in points)
     003  pass 74.80%  fail 53.74%  pass 74.82%  ليلى ناصر: excused work would count as zero (-21.08); rounding (+0.02)
     005  pass 60.00%  fail 59.91%  pass 60.00%  Rana Saleh: rounding (-0.09)
 
-`--pass` is from 0 to 100, with up to two decimal places. The `%` can be left out, except from a value
-above 0 and at most 1: `0.6` could mean 60% or 0.6%, so it's refused.
+Read any paragraph that begins with "Check:". Then import gradebook.csv, and give teachers by-hand.txt.
 
-Every assignment that counts is worth at least a point. If that inflates small ones, it says by how
-much, and which `--total` would avoid it.
-
-It exits with 1 for a mistake in either gradebook or a total that's too small, 2 for a wrong option or a
-file that can't be read, and 3 if the results can't be saved. If only the summary can't be printed,
-the results are saved, and it exits with 101, or 141 for a closed pipe.
-
-## What it reads
-A folder with three files, each saved as "CSV UTF-8". [example/](example) has a small course.
+### What it reads
+Your course is a folder with three files, each saved as "CSV UTF-8".
 
 | File | Columns |
 |-|-|
 | categories.csv | `category`, `weight`, and `drop`, which is how many of the lowest scores are dropped |
-| assignments.csv | `assignment`, `category`, `out of` |
+| assignments.csv | `assignment`, `category` and `out of` |
 | scores.csv | `id`, `name`, a column for each assignment, and optionally `result` |
 
-A score is a number, `missing` (a zero), `EX` or `excused`, or `pending` or blank (awaiting a grade).
-Arabic digits work too.
+A score is a number, in Western or Arabic digits. Write `missing` for a zero, and `EX` or `excused` for
+excused work. Work that's awaiting a grade is blank, or `pending`.
 
-Fill in `result` with the `pass` or `fail` that the old gradebook shows, if you can. The command
-works each grade out again from the scores. If any result differs, it stops, with a line for each such
-student, in the order of scores.csv. If the old gradebook rounds 59.5% up to 60%, use `--pass 59.5`.
-A student with no grade has no result, so blank theirs, or fill in their scores.
+If you can, fill in `result` with the `pass` or `fail` that the old gradebook shows, and leave it blank for a
+student with no grade. The command stops and names each student whose scores give another result. If the old
+gradebook rounds 59.5% up to 60%, use `--pass 59.5`.
 
-## What it writes
-`--out` names a new or empty folder, other than `.`, inside one that exists.
-
+### What it writes
 | File | Holds |
 |-|-|
-| gradebook.csv | The new gradebook: points possible, earned points, and a column for each kind of adjustment. A student's row adds up to their total |
+| gradebook.csv | The points possible, the earned points, and a column for each kind of adjustment |
 | points.csv | What each assignment was out of, and what it's worth now |
 | adjustments.csv | Every adjustment, with its assignment and its reason |
 | standings.csv | Each student before, without adjustments and after, and why those differ |
@@ -55,168 +49,142 @@ A student with no grade has no result, so blank theirs, or fill in their scores.
 |-|-|
 | excused work, awaiting a grade | The assignment's points times the student's average in its category, or else their course grade, or else the pass mark |
 | dropped score | What raises that score to the student's average in its category |
-| extra credit | Only with `--cap-scores`: what a score earned above its assignment's points |
-| keeps pass or fail | Only if the new point values would change the result: the least that takes the student back across the pass mark. It can be negative |
+| extra credit | What a score earned above its assignment's points, if you give `--cap-scores` |
+| keeps pass or fail | The least that takes a student back across the pass mark, if the new point values moved them over it. It can be negative |
 
-A name, an id or a heading that a spreadsheet would run as a formula gets a `'` in front, so `@amal` is
-written as `'@amal`. One can also be inside an id, wherever a formula could start, so `b;=c` is written
-as `b;'=c`. The summary lists each assignment and id that got one. Remove it before importing.
+If a spreadsheet could run a name, an id or a heading as a formula, it's written with a `'`, as in `'@amal`.
+The summary lists each assignment and id that got one, so that you can remove it before importing.
 
-## Keeping scores within their points
-If the platform rejects a score above its assignment's points, add `--cap-scores`. For 12 of 10 on a
-20-point quiz, the cell is then 20.00, and the other 4.00 goes in "Adjustment: extra credit". Totals and
-the other adjustments stay the same. The earned points and the unadjusted standing come from the capped
-cells, and "why" gains `extra credit would be cut off (-4.00)`.
-
-**An update checks that column,** though it never changes a mark. A student's cell must be empty, or be
-their extra credit either before the update (0 for a new student) or after it. So write all that a new
-score earns in its own cell, as 24 and not 20. To lower a score to exactly full marks, change it in
-scores.csv. Two slips get past that check. Emptying the cell to lower 12 of 10 to full marks leaves the 12.
-And if one 12 is lowered to 9 while a new 12 is entered as just its full points, the new one is recorded as 10.
-
-**Give `--cap-scores` to every later update too.** Without it, a file that has the extra credit column is
-refused, and the message names the option. If that column was removed, each capped cell is taken for a
-score that was lowered to full marks.
+The command exits with 1 for a mistake in a file or a total that's too small, 2 for a wrong option or a file
+that can't be read, and 3 if the results can't be saved.
 
 ## Updating the adjustments
-Adjustments go stale with each new grade. To work them out again, save the platform's gradebook, shaped
-like gradebook.csv, and pass it to `--update`:
+Adjustments go stale with each new grade. To work them out again, save the platform's gradebook in the shape
+of gradebook.csv, and pass it to `--update` with the same options as before. In this example, two more
+students have a grade for their final app:
 
-    tmp/to-points example --total 100 --pass 60% --update week7.csv --out tmp/week7
-    tmp/to-points tmp/week7 --total 100 --pass 60% --update week8.csv --out tmp/week8
+    tmp/to-points example --total 100 --pass 60% --update example/week7.csv --out tmp/week7
 
-`--out` gets the five files for the updated marks. It also gets categories.csv, assignments.csv and the
-updated scores.csv, so it's the folder to give the next update. Those three have no `'` added, so a
-spreadsheet may run a name in them that looks like a formula. Any `result` is checked against the
-recorded marks, and isn't carried forward.
+The summary counts the new scores, and lists other changed marks and each standing that's new or has changed:
 
-Columns and students may come in any order, and with or without a `'` that gradebook.csv added. The
-adjustment columns may be absent, and all but extra credit are ignored. Recorded names stay. An unknown
-id is a new student, who goes at the end, and whose work starts out awaiting a grade.
+    Updated 7 students, with 2 new scores.
+
+    These standings changed.
+
+    id   was       now          name
+    007  no grade  pass 72.00%  Hiba Osman
+
+The new folder has the five files above, and also the three that the command reads. So give the next update
+tmp/week7 in place of example.
+
+Columns and students may come in any order, and the adjustment columns may be left out. Enter points to the
+nearest hundredth, with a half going up.
 
 | A cell that has | Does this |
 |-|-|
-| what the recorded score earns | Keeps that score exactly as it was marked |
-| just the assignment's points, with `--cap-scores` | Also keeps a score that's above full marks. To lower one to exactly full marks, change it in scores.csv |
-| another number | Records the score with the fewest decimal places, from none to four, that earns it. That's number / points x "out of", rounded up to those places, or down if only that earns the number |
-| `EX`, `excused`, `pending` or `missing` | The same as in scores.csv |
-| nothing | Leaves excused or awaiting work as it was |
+| what the recorded score earns | It keeps that score exactly as it was marked. |
+| another number | It records the score with the fewest decimal places that earns that number. |
+| `EX`, `excused`, `pending` or `missing` | It means what it does in scores.csv. |
+| nothing | It leaves excused or awaiting work as it was. |
 
-It refuses these, names what's at fault, and writes nothing:
-- An unknown, repeated or absent column, a repeated student, or an id or a heading that could match two.
-- A "Points possible" row that's absent, or differs from what `--total` gives an assignment.
-- A recorded student who has no row. A spreadsheet may have turned 001 into 1.
-- An empty cell over a recorded score, a 0 over excused work (write `EX` or `missing`), or a number that
-  no allowed score earns, such as 4.125.
-- With `--cap-scores`, extra credit that the student's scores give neither before the update nor after it.
+An update refuses what it would have to guess at, such as an unknown column, other point values, a student
+who has no row, an empty cell over a score, or a 0 over excused work. It says what's at fault, and writes
+nothing. by-hand.txt says how to add or remove an assignment.
 
-**A mark can't always be recovered from its points.** Enter them to the nearest hundredth, with a half
-going up. A new whole mark is then recorded exactly, if its assignment is out of at most 100 times its
-points. But two marks can earn the same points, and then an update may record the other one:
-- A mark with decimal places. On a quiz out of 10 that's worth 3 points, 5.99 earns 1.80, and becomes 6.
-- A mark on an assignment that's out of more than 100 times its points. 333 of 1,000 earns 1.00 of 3
-  points, and becomes 334.
-- A mark that replaces one with the same points. The cell looks untouched, so the recorded mark stays.
+## Keeping scores within their points
+If the platform rejects a score above its assignment's points, add `--cap-scores`. For 12 of 10 on a 20-point
+quiz, the cell is then 20.00, and the other 4.00 goes in "Adjustment: extra credit". Totals stay the same.
 
-That can change which score is dropped, and whether a student passes. To keep the exact mark, put it in
-scores.csv as well, before the update.
+Give the option to every later update too. A cell that still has its full points then keeps the higher score.
+The extra credit column never changes a mark, so write all that a new score earns in its own cell, as 24 and
+not 20. The update is refused unless each student's extra credit is empty, as it was, or what the scores now give.
 
-On an assignment that's worth 0 points, a new 0 is a score of 0, and any other number is refused. A
-course with both `@a` and `'@a` needs one of them renamed before it can be updated.
+## Limits
+**In any run**
+- The adjustment columns have 0 points possible, which a strict platform may reject. Try an import first.
+- Only the pass or fail is kept, and not the percentage. With many assignments and a small `--total`, equal
+  quizzes get unequal points, and a percentage can move far with no "Check:".
+- Every assignment that counts is worth at least a point. If that inflates small ones, the summary says by how
+  much, and which `--total` would avoid it.
+- A student with nothing graded is held at the pass mark, so the platform shows a pass that isn't one.
+- `--pass` is from 0 to 100, with up to two decimal places. A value above 0 and at most 1 needs its `%`, since
+  `0.6` could mean 60% or 0.6%.
+- `--out` has to be inside a folder that exists, and can't be `.`.
+- Of a repeated option, only the last is read.
+- A file that's cut short inside its last cell is accepted, so a 58 can be read as 5.
+- 10,000 students with 200 assignments take from 2 to 6 seconds, and up to 2 GB of memory.
 
-**Check how the platform exports ungraded work.** If it writes 0 there, an update turns work that's
-awaiting a grade into real zeros. Empty those cells first, or write `pending`.
+**In an update**
+- It doesn't notice a different `--pass`.
+- It goes by id alone, so it misses a swapped name, and any unknown id is a new student.
+- If the platform exports ungraded work as 0, that becomes a real zero. Empty those cells first, or write `pending`.
+- Two marks can earn the same points, and then the wrong one may be recorded, which can change a drop or a
+  pass. That can happen to a mark with decimal places, to one that earns the same points as the mark it
+  replaces, and on work that's out of more than 100 times its points. For example, 5.99 of 10 earns 1.80 of 3
+  points, and becomes 6. Put such a mark in scores.csv as well, before the update.
+- Before the fewest decimal places were used, an update could record a mark such as 18.9971. It stays until
+  you correct it in scores.csv.
+- On an assignment that's worth 0 points, any number but 0 is refused.
+- A course with both `@a` and `'@a` needs one of them renamed first.
+- The three files for the next update have no `'` added, so a spreadsheet may run a name in them as a formula.
 
-The summary counts the new scores, which are those for work that was awaiting a grade. It lists every
-other change to a recorded student's marks, and the standing of each student who is new or has moved
-between pass, fail and no grade.
+**In an update with `--cap-scores`**
+- An extra credit cell that's empty, or as it was, is accepted, so two slips get through. If you empty that
+  cell to lower 12 of 10 to full marks, the 12 stays. Change it in scores.csv instead. And if you lower one 12
+  to 9 while you enter a new 12 as just its full points, the new one is recorded as 10.
+- If you forget the option, a file with the extra credit column is refused. If that column was removed too,
+  each capped score is lowered to full marks.
 
-To add or remove an assignment, update first. Change assignments.csv and scores.csv in that update's
-folder, run on it without `--update`, and import the new gradebook.csv. Give that same folder to the next
-update.
+[NOTES.md](NOTES.md) has the finer rules.
 
-[NOTES.md](NOTES.md) has how the two systems grade, and the other rules.
+## What's proved
+The compiler proves these of every conversion that finishes, starting from the scores as they were read.
+- **The old grade is exact.** A category leaves out excused and awaiting work, and drops its lowest percentages
+  but keeps at least one score. Its average is the points scored out of the points possible on the rest. The
+  grade is the weighted mean of the categories that have an average.
+- **Nobody's pass or fail changes.** Every student has a row in gradebook.csv, and if they have a grade, the sum
+  of its cells reaches the pass mark exactly when that grade does.
+- **Work with no grade fails nobody.** A student with no score below the pass mark has enough points to pass.
+- **Earned points are kept apart.** They're the score's own percentage of the assignment's points, to the
+  nearest hundredth, before any cap. A score's cell has no adjustment mixed in.
+- **Adjustments have the amounts above,** and the right kinds. Those for work with no grade are rounded up to a
+  hundredth, and a dropped score's is rounded to the nearest.
+- **"Keeps pass or fail" is given only where it's needed,** and is no larger than it has to be. It takes nothing
+  from a student who is passing. It puts nobody ahead of a student who had at least as high a grade and, before
+  it, at least as many points.
+- **Point values are whole, and add up to exactly the total.** An assignment is worth at least a point if its
+  category has any weight, and otherwise nothing. An allowed total is refused only if it's too small for that.
+- **Points follow the weights.** Each category is within a point of its exact share, unless some share is too
+  small to give each of its assignments a point. Then only a category at that minimum can be a point or more
+  over, and the others share the rest by weight, apart from rounding. The same holds for the assignments within
+  a category, going by what they were out of.
+- **With the cap, no score's cell is above its points.** Just what was above them moves to extra credit. For the
+  same marks, the cap changes no total and no other adjustment.
+- **The amounts under "why" add up** to the difference between the earned points and what the old grade is worth,
+  to the nearest hundredth.
+- **The check on listed results picks out just the students who differ,** in order.
+- **`--pass` is read as the percentage that was typed.** A valid one is refused just when it lacks a `%` that it needs.
 
-## What's proved, and what's tested
-Proved of `--pass`: the pass mark is the number that was typed, taken as a percentage. One above 0 and
-at most 1 is accepted only with a `%`, and no other valid one is refused.
+It proves these of each cell of an update, once that has been read and matched to a recorded mark.
+- **An untouched cell keeps its mark exactly,** and so does a capped one. An empty cell over a score is refused.
+- **Any other number that's accepted keeps its points,** as the score with the fewest decimal places that earns
+  it. Of the numbers that an allowed score earns, only a 0 over excused work is refused.
+- **A new whole mark is recorded exactly,** if the work was awaiting a grade, its cell has what the mark earns,
+  and its assignment is out of at most 100 times its points.
 
-Proved of the check on listed results: it picks out every student whose `result` isn't the one that their
-grade gives, in order, and nobody else.
+## What's only tested
+- Reading the files and writing their text are only tested, including the headings, the apostrophes, the
+  percentages, the warnings, the causes under "why" and the lines of each refusal.
+- So is the rest of an update: matching students and columns, putting each mark in its place, its other
+  refusals, the check on extra credit, the summary, and that its five files are those of a plain run on its folder.
+- Tests check that a conversion finishes, that the command uses the options that it read, and which assignment
+  gets a spare point.
+- They check that work with no grade never leaves a student with fewer points than a zero would.
+- They check that the results are private and overwrite nothing, and that a crash or a failing disk leaves all
+  of the files or none.
+- test/random_courses.py compares the command with a separate model in exact fractions, on 200 random courses
+  and a large one. It also updates and caps some of them.
+- test/teacher.py follows by-hand.txt through 150 more, and checks that every row comes out as the command's does.
 
-Proved, of every conversion that finishes, starting from the scores as they were read:
-- **The current grade.** A category drops its lowest percentages, keeps at least one score, and leaves
-  out excused and awaiting work. Its average is the points scored out of the points possible on the
-  rest. The grade is the exact weighted mean of the categories that have an average. It gives the same
-  pass or fail as every `result` that's listed.
-- **Pass or fail.** The cells of a student's row in gradebook.csv add up to their total, which reaches
-  the pass mark exactly when their current grade does. Every student has a row. The outcome after is
-  the outcome before, so the summary's "nobody's does" is true. A student with no grade has no result
-  to keep, and is "no grade" on both sides.
-- **Work with no grade.** A student with no score below the pass mark has enough points to pass,
-  however much of their work is excused or awaiting a grade.
-- **Adjustments.** Excused work and work awaiting a grade get the amount above, rounded up to a
-  hundredth, and a dropped score gets it to the nearest hundredth. Each is of the right kind, and a
-  score that isn't dropped gets none of the three.
-- **"Keeps pass or fail."** A student gets this adjustment only if their result would change without it,
-  and it's no larger than it has to be. It takes nothing from a student who is passing. It puts nobody
-  ahead of a student who had at least as high a grade and, before it, at least as many points.
-- **Earned points** are the score's own percentage of the assignment's points, to the nearest
-  hundredth, before any cap. A score's cell has no adjustment mixed in. Work with no grade earns nothing.
-- **The cap.** With `--cap-scores`, no score's cell is above its assignment's points. Just what was
-  earned above them moves to extra credit, whose sum has a cell of its own. For the same marks, the
-  option changes nobody's total and no other adjustment. In an update it can change the marks, and so
-  a total: a cell that was lowered to just its full points keeps the higher score.
-- **Point values** are whole, and the "Points possible" row adds up to exactly the total. An
-  assignment is worth at least a point if its category has any weight, and otherwise nothing. A total
-  of up to 1,000,000 is refused only if it's too small for that.
-- **Weights.** Each category is within a point of its exact share of the total, unless some category's
-  share is too small to give each of its assignments a point. Then only a category that's held at that
-  minimum can be a point or more over, and the others share the rest by weight, apart from rounding.
-  The same holds for the assignments within a category, going by what they were out of.
-- **Why.** The amounts under "why" add up to the difference between a student's earned points and what
-  their current grade is worth in points, to the nearest hundredth.
-
-Proved of each cell of an update, once it has been read and matched to a recorded mark:
-- **A cell keeps its points.** A number that's accepted becomes a score that earns just that number,
-  unless it's a capped cell that keeps a higher one. With `--cap-scores`, the part above the assignment's
-  points becomes extra credit. A new score is rounded as the table above says. Of the numbers that an
-  allowed score earns, only a 0 over excused work is refused.
-- **A new whole mark is recorded exactly,** if the work was awaiting a grade, its cell has what the mark
-  earns to the nearest hundredth, and its assignment is out of at most 100 times its points.
-- **An untouched cell keeps its mark.** A cell that still has the number that was written keeps its
-  score exactly. So does a capped one, with `--cap-scores`. An empty cell keeps excused or awaiting
-  work, and over a score it's refused.
-
-Only tested:
-- The rest of an update: reading its cells, matching students and columns, putting each mark in its
-  place, the other refusals, the summary, and that scores.csv reads back as the same marks. So it's only
-  tested that its five files are those of a plain run on its folder.
-- That extra credit which was changed in its column is kept, or the update is refused. An empty cell
-  there, or one that's as it was before the update, doesn't count as a change.
-- That following by-hand.txt gives the same pass or fail as the command.
-- That the command uses the pass mark that it read, that it caps just when asked, and the words of each refusal.
-- That a line is printed for each student whom the check on listed results picks out.
-- Reading the files, and that a conversion finishes and isn't refused for a `result` that agrees.
-- That work with no grade never leaves a student with fewer points than a zero for it would.
-- Which assignment or category gets a spare point, and the percentages shown.
-- The warning about the one-point minimum, and the causes that "why" names.
-- That each score, adjustment and "Points possible" value is under the right heading in gradebook.csv.
-- Writing gradebook.csv as CSV. The proofs stop at the text of its cells. For the other files and the
-  summary, they stop before any text is made.
-- That the summary lists just the ids and assignments that were given a `'`.
-- That the results are private and overwrite nothing. Saving all of the files or none is tested under
-  simulated crashes and disk failures.
-
-test/random_courses.py, with the model in test/model.py, works out the grades, the point values and the adjustments separately, in exact
-fractions, for 200 random courses with various pass marks and a large one. It checks the written files
-and the summary against those. It also takes over 40 of the courses through three updates each, and
-runs 60 of them and the large one again with `--cap-scores`.
-
-test/teacher.py follows by-hand.txt through 150 more. It enters, changes and excuses scores, adds and
-removes assignments, and runs updates, taking a step only if the policy has the words for it. Every row
-has to come out as the command's does for the same marks.
-
-10,000 students with 200 assignments each take about 2 seconds and 1 GB of memory, or twice that if
-nearly all of the work is awaiting a grade. An update of that size takes up to 3 seconds and 1.5 GB.
-If `--cap-scores` cuts every score, either takes 5 or 6 seconds and 1.5 GB.
+Run `stet prove` for the proofs, and `stet test --scripts` for the tests. The tests of the whole command are in
+src/main.tests and src/scenes/.
