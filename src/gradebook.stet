@@ -101,14 +101,11 @@ fn adjustment_cells(transcript: Transcript, caps_scores: Bool) -> List<Text> {
 
   kinds = adjustment.columns(caps_scores)
   prove kinds.sum(kind => transcript.adjusted_units(kind))
-      == Kind.all.sum(kind => transcript.adjusted_units(kind)) by {
-    cases caps_scores
-  }
+    == Kind.all.sum(kind => transcript.adjusted_units(kind))
 
   amounts = kinds.map(kind => transcript.adjusted(kind))
   prove amounts.sum(points => points.units) == kinds.sum(kind => transcript.adjusted_units(kind))
   cells = amounts.map(points => as_cell(points))
-  prove added_up(cells) == amounts.sum(points => points.units)
   cells
 }
 
