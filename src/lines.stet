@@ -31,9 +31,15 @@ pub spec fn Line.total_units(self) -> Int {
   @earned_points().units + @stand_in_points().units + @extra_credit.units
 }
 
+pub fn Line.is_adjusted(self) -> Bool { @stand_in is not none or @extra_credit != 0 }
+
+pub fn Line.stand_in_for(self, kind: Kind) -> Points {
+  if @stand_in?.kind == kind { @stand_in_points() } else { 0 }
+}
+
 pub fn Line.adjusted_for(self, kind: Kind) -> Points {
   match kind {
-    :excused | :awaiting | :dropped => if @stand_in?.kind == kind { @stand_in_points() } else { 0 }
+    :excused | :awaiting | :dropped => @stand_in_for(kind)
     :extra_credit => @extra_credit
     :correction => 0  // It's for the whole course, so the transcript has it.
   }

@@ -52,6 +52,7 @@ pub fn adjustments(conversion: Conversion) -> Text {
   for each in conversion.transcripts {
     for section in each.sections {
       for line in section {
+        if not line.is_adjusted() { continue }
         for kind in Kind.all {
           reason = reason_for(line, kind) else continue
           rows.push(

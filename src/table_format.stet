@@ -5,9 +5,9 @@ import csv
 pub const possible_label = "Points possible"
 
 // The byte-order mark makes Excel read Arabic names correctly.
-pub fn as_csv(rows: [List<Text>]) -> Text {
+pub fn as_csv(take rows: List<List<Text>>) -> Text {
   var writer = csv.Writer.for_people(',')
-  for row in rows { writer.write_row(row) }
+  for row in take rows { writer.write_row(row) }
   "\u{feff}{writer.take_text()}"
 }
 

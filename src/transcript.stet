@@ -28,8 +28,13 @@ pub fn Transcript.earned(self) -> Points {
 pub fn Transcript.adjusted(self, kind: Kind) -> Points {
   claim result.units == @adjusted_units(kind)
 
-  if kind is :correction { return @correction }
-  @sections.sum(section => section.sum(line => line.adjusted_for(kind)))
+  // Choosing once, and not for each line, keeps a large course fast.
+  match kind {
+    :excused | :awaiting | :dropped =>
+      @sections.sum(section => section.sum(line => line.stand_in_for(kind)))
+    :extra_credit => @sections.sum(section => section.sum(line => line.extra_credit))
+    :correction => @correction
+  }
 }
 
 pub spec fn Transcript.earned_units(self) -> Int {
